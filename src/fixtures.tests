@@ -1,5 +1,8 @@
 // Helpers that several modules' tests share.
+import ./game { Game }
+import ./player { Player }
 import ./scenery { Scenery, Sight, View, window_width }
+import ./wishes { Wish }
 
 // Reads a view such as "TREE . hill . . .", where capitals are near and a dot is empty.
 pub fn view_of(text: Str) -> View {
@@ -13,4 +16,11 @@ pub fn view_of(text: Str) -> View {
   }
 
   view
+}
+
+// A game for Ann and Bo, with these wishes on top of their decks and one of each tile in the tray.
+pub fn stacked_game(ann: [Wish], bo: [Wish]) -> Game {
+  filler: List<Wish> = [:avenue, :last_inn, :market_town, :blue_ridge]
+  bag = List.filled_by(45, index => Scenery.all[4 - index % 5])
+  Game([Player("Ann", ann + filler), Player("Bo", bo + filler)], bag)
 }

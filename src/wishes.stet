@@ -1,5 +1,6 @@
 // The wish cards. Points go up with how many things a wish names, and how fussy it is about them.
-import ./pattern { Layout, Pattern, Thing }
+import ./pattern { Layout, Pattern, Thing, is_visible }
+import ./scenery { View }
 
 const hill = Thing { scenery: :hill }
 const tree = Thing { scenery: :tree }
@@ -43,3 +44,11 @@ pub table Wish   | title: Str         | points: Int | layout: Layout | things: [
 }
 
 pub fn Wish.pattern(self) -> Pattern { Pattern { layout: @layout, things: @things } }
+
+pub fn Wish.is_in(self, view: View) -> Bool {
+  claim if result {
+    every thing in @things { is_visible(thing, view) }
+  }
+
+  @pattern().is_in(view)
+}

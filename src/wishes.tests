@@ -7,9 +7,9 @@ test "every wish fits in the window, and needs all that it names" {
     view[column] = Sight { layer: thing.layer else :far, scenery: thing.scenery }
   }
 
-  expect wish.pattern().is_in(view)
+  expect wish.is_in(view)
   view[each(0..wish.things.size)] = none
-  expect not wish.pattern().is_in(view)
+  expect not wish.is_in(view)
 }
 
 test "no two wishes have the same title or ask for the same view" {

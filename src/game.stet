@@ -1,0 +1,146 @@
+// The rules of one game: whose turn it is, what they can draft, and what a crank scores.
+import ./player { Player, Slot, grants_due }
+import ./scenery { Layer, Scenery }
+import ./scroll { Notches, Panel, Scroll, has_entered }
+
+pub const min_players = 2
+pub const max_players = 5
+pub const actions_per_turn = 2
+pub const tray_size = 5
+
+// The walker's home, and enough on the road ahead for the first player to work with.
+const opening: List<(Panel, Scenery)> = [
+  (Panel { layer: :near, number: 0 }, :house),
+  (Panel { layer: :far, number: 3 }, :hill),
+  (Panel { layer: :far, number: 4 }, :sun),
+  (Panel { layer: :near, number: 5 }, :tree),
+  (Panel { layer: :far, number: 7 }, :house),
+]
+
+pub type MoveRefusal = game_over | not_your_turn | no_actions_left | not_in_tray
+
+pub type Game {
+  pub readonly players: List<Player>,  // In turn order. A player's index is their seat.
+  pub readonly scroll: Scroll,
+  pub readonly tray: List<Scenery> = [],  // The tiles that can be drafted.
+  bag: List<Scenery>,
+  pub readonly turns_taken: Size = 0,
+  pub readonly actions_left: Size = actions_per_turn,
+} where min_players <= players.size <= max_players
+  // No move winds the scroll backward, or changes a panel that has entered the window.
+  claim every method { @scroll.position >= old @scroll.position }
+  claim every method {
+    every panel: Panel {
+      if has_entered(panel, old @scroll.position) {
+        @scroll.tile(panel) == (old @scroll).tile(panel)
+      }
+    }
+  }
+  // Only a crank scores.
+  claim every method { @players.size == old @players.size }
+  claim every method except [crank] {
+    every seat in 0..@players.size { @players[seat].grants == (old @players)[seat].grants }
+  }
+
+// The bag has to last the longest game.
+pub fn Game.new(take players: List<Player>, take bag: List<Scenery>) -> Game {
+  require min_players <= players.size <= max_players
+  require bag.size >= tray_size + actions_per_turn * players.size * rounds_for(players.size)
+
+  var game = Game { players, scroll: Scroll(opening), bag }
+  refill(edit game.tray, edit game.bag)
+  game
+}
+
+fn refill(edit tray: List<Scenery>, edit bag: List<Scenery>) {
+  while tray.size < tray_size {
+    tray.push(bag.pop() else panic("the bag lasts the whole game"))
+  }
+}
+
+table rounds_for(player_count: Int) -> Int {
+  2    => 10
+  3    => 8
+  4    => 6
+  else => 5
+}
+
+pub fn Game.rounds(self) -> Int { rounds_for(@players.size) }
+pub fn Game.round(self) -> Int { @turns_taken / @players.size + 1 }
+pub fn Game.is_over(self) -> Bool { @round() > @rounds() }
+pub fn Game.seat_on_turn(self) -> Size { @turns_taken % @players.size }
+
+// The players with the highest score, who share the win.
+pub fn Game.leaders(self) -> List<Player> {
+  @players.filter(leader => @players.all(other => other.score() <= leader.score()))
+}
+
+spec fn Game.is_turn_of(self, seat: Int) -> Bool {
+  not @is_over() and seat == @turns_taken % @players.size
+}
+
+fn Game.check_turn(self, seat: Size) {
+  if @is_over() { fail MoveRefusal.game_over }
+  if seat != @seat_on_turn() { fail MoveRefusal.not_your_turn }
+}
+
+fn Game.check_action(self, seat: Size) {
+  @check_turn(seat)
+  if @actions_left == 0 { fail MoveRefusal.no_actions_left }
+}
+
+// Drafts a tile from the tray onto the scroll.
+pub fn Game.paint(edit self, seat: Size, scenery: Scenery, layer: Layer, ahead: Int) {
+  claim if succeeds {
+    (old self).is_turn_of(seat) and @turns_taken == old @turns_taken
+  }
+
+  claim if fails { identical(self, old self) }
+
+  @check_action(seat)
+  index = @tray.find(scenery) else fail MoveRefusal.not_in_tray
+  @scroll.paint(scenery, layer, ahead)
+  _ = @tray.remove(index)
+  @actions_left -= 1
+}
+
+// Gives up a wish for a new one.
+pub fn Game.swap_wish(edit self, seat: Size, slot: Slot) {
+  claim if succeeds {
+    (old self).is_turn_of(seat) and @turns_taken == old @turns_taken
+  }
+
+  claim if fails { identical(self, old self) }
+
+  @check_action(seat)
+  @players[seat].replace_wish(slot)
+  @actions_left -= 1
+}
+
+// Ends the turn.
+pub fn Game.crank(edit self, seat: Size, notches: Notches) {
+  // The player whose turn it is can always end it, and nobody else can.
+  claim succeeds == (old self).is_turn_of(seat)
+  claim if fails { identical(self, old self) }
+  claim if succeeds {
+    @scroll.position == old @scroll.position + notches and @turns_taken == old @turns_taken + 1
+  }
+
+  // Everyone scores just those of their wishes that are in the view where the scroll stops.
+  claim if succeeds {
+    every index in 0..@players.size {
+      before = (old @players)[index]
+      @players[index].grants
+        == before.grants + grants_due(before.hand, @scroll.view(), @scroll.position)
+    }
+  }
+
+  @check_turn(seat)
+  @scroll.crank(notches)
+  view = @scroll.view()
+  for edit player in @players { player.grant_wishes(view, @scroll.position) }
+
+  refill(edit @tray, edit @bag)
+  @turns_taken += 1
+  @actions_left = actions_per_turn
+}

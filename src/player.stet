@@ -1,0 +1,51 @@
+// One player's private wishes, and those that have come true.
+import ./scenery { View }
+import ./wishes { Wish }
+
+pub const hand_size = 3
+
+pub type Slot = Int where 0 <= it < hand_size
+
+// A wish that came true, and the scroll's position when it did.
+pub data Grant { wish: Wish, position: Size }
+
+pub type Player {
+  pub readonly name: Text,
+  pub readonly hand: [Wish; hand_size],
+  pile: List<Wish>,  // Used wishes go to the bottom, so it never runs out.
+  pub readonly grants: List<Grant> = [],
+}
+
+pub fn Player.new(name: Str, deck: [Wish]) -> Player {
+  require deck.size > hand_size
+
+  Player { name, hand: [deck[0], deck[1], deck[2]], pile: deck[hand_size..] }
+}
+
+pub fn Player.score(self) -> Int { @grants.sum(grant => grant.wish.points) }
+
+pub fn Player.replace_wish(edit self, slot: Slot) {
+  claim @grants == old @grants
+
+  @pile.push(@hand[slot])
+  @hand[slot] = @pile.remove(0)
+}
+
+// Scores each wish in the hand that's in view. Its replacement has to wait for the next view.
+pub fn Player.grant_wishes(edit self, view: View, position: Size) {
+  claim @grants == old @grants + grants_due(old @hand, view, position)
+
+  hand = @hand
+  for slot, wish in hand {
+    invariant @grants == old @grants + grants_due(hand[..slot], view, position)
+
+    if wish.is_in(view) {
+      @grants.push(Grant { wish, position })
+      @replace_wish(slot)
+    }
+  }
+}
+
+pub spec fn grants_due(hand: [Wish], view: View, position: Size) -> [Grant] {
+  hand.filter(wish => wish.is_in(view)).map(wish => Grant { wish, position })
+}
