@@ -1,0 +1,94 @@
+// What a player reads during a game.
+import ./game { Game }
+import ./picture
+import ./player { Player }
+import ./scenery { Layer, Sight, window_width }
+import ./scroll { Scroll, reach }
+
+const cell_width = 6
+
+// The whole table, as one player sees it.
+pub fn table_for(game: Game, seat: Size) -> Text {
+  window = picture.draw(game.scroll.view(), game.scroll.position)
+  granted = grants_at(game, game.scroll.position)
+  if game.is_over() { return window + granted + outcome(game) }
+  window + granted + scores(game) + "\n" + workbench(game) + hand(game.players[seat])
+}
+
+// The plan of the scroll, and the tiles that can be painted on it.
+pub fn workbench(game: Game) -> Text {
+  "{plan(game.scroll)}Tray: {game.tray.map(tile => tile.name).join(", ")}\n"
+}
+
+fn plan(scroll: Scroll) -> Text {
+  numbers = List.filled_by(reach, index => index + 1)
+  var text = plan_row("", ["in the window"], numbers.map(ahead => "{ahead}"))
+  for layer in Layer.all {
+    inside = scroll.view().map(sight => window_cell(sight, layer))
+    tiles = numbers.map(ahead => scroll.tile(scroll.panel_ahead(layer, ahead)))
+    text.add(plan_row(layer.name, inside, tiles.map(tile => "{tile?.name else "."}")))
+  }
+
+  text
+}
+
+fn plan_row(title: Str, inside: [Text], ahead: [Text]) -> Text {
+  row = "{title.pad_end(5)}{cells(inside).pad_end(window_width * cell_width)}< {cells(ahead)}"
+  "{row.trim_end()}\n"
+}
+
+fn cells(words: [Text]) -> Text { words.map(word => word.pad_end(cell_width)).join("") }
+
+// The plan doesn't give away what's behind near scenery, or even whether anything is.
+fn window_cell(sight: Sight?, layer: Layer) -> Text {
+  seen = sight else return "."
+  if seen.layer == layer { seen.scenery.name } else if layer is :far { "?" } else { "." }
+}
+
+// This is for the player's own eyes only.
+pub fn hand(player: Player) -> Text {
+  var text = "Your wishes:\n"
+  for slot, wish in player.hand {
+    text.add(
+      "  {slot + 1}. {wish.title.pad_end(17)}{wish.points} points: {wish.pattern().describe()}\n"
+    )
+  }
+
+  text
+}
+
+// The wishes that came true when the scroll stopped at a position.
+pub fn grants_at(game: Game, position: Size) -> Text {
+  var text = ""
+  for player in game.players {
+    for grant in player.grants.filter(each => each.position == position) {
+      wish = grant.wish
+      text.add("* {player.name} +{wish.points} {wish.title}: {wish.pattern().describe()}\n")
+    }
+  }
+
+  text
+}
+
+fn scores(game: Game) -> Text {
+  "Scores: {game.players.map(player => "{player.name} {player.score()}").join(", ")}\n"
+}
+
+pub fn outcome(game: Game) -> Text {
+  names = game.leaders().map(player => player.name)
+  "{scores(game)}{names.join(" and ")} {if names.size == 1 { "wins" } else { "share the win" }}!\n"
+}
+
+// Says whose turn it is, and what they can do.
+pub fn prompt(game: Game, seat: Size) -> Text {
+  require not game.is_over()
+
+  round = "Round {game.round()} of {game.rounds()}."
+  if seat != game.seat_on_turn() {
+    "{round} It's {game.players[game.seat_on_turn()].name}'s turn.\n"
+  } else if game.actions_left == 0 {
+    "{round} Your turn: crank 1, 2 or 3.\n"
+  } else {
+    "{round} Your turn: paint or swap ({game.actions_left} left), then crank 1, 2 or 3.\n"
+  }
+}
