@@ -1,24 +1,59 @@
 // Handles one connection: it reads each line, and sends whatever its visitor has been told.
 import net
+import shared_state
 import tasks
 import server/listener
+import ./hall { Shared, mail_key }
+import ./outbox { Notice, VisitorId, max_outbox_size }
+import ./protocol
 
 const max_line_size = 256
-const greeting = "Welcome to The Cranked Landscape.\n"
+const greeting = "Welcome to The Cranked Landscape.\nType join ROOM NAME to sit down, or help.\n"
 
 pub const options: listener.Options = listener.Options {
   idle_timeout: 30m,  // Long enough to wait through four other players' turns.
   shutdown_timeout: 4s,
   files_per_connection: 0,
+  memory_per_connection: 3 * max_outbox_size,  // One outbox fills while another is being sent.
   limits: tasks.Limits { cpu: :per_slice(10s), memory: 4 << 20 },
 }
 
+// However the connection ends, even in a panic, its Visit is dropped, and that runs the cleanup.
+unique type Visit { id: VisitorId } cleanup depart(id)
+
+fn depart(id: VisitorId) {
+  shared_state.change(Shared, (hall, tx) => hall.depart(edit tx, id))
+}
+
 pub fn handle_connection(edit connection: listener.Connection) {
+  visit = Visit { id: shared_state.change(Shared, (hall, _) => hall.arrive()) }
   connection.send(greeting)
+  converse(edit connection, visit.id)
+}
+
+fn converse(edit connection: listener.Connection, id: VisitorId) {
   loop {
+    mail = shared_state.change(Shared, (hall, _) => hall.take_mail(id))
+    connection.send(mail.text)
+    if mail.cue is :hang_up { return }
+
     connection.mark_idle()
-    line = connection.read_line(max_line_size)
-    if line == "quit" { return connection.send("Goodbye.\n") }
+    line = connection.read_line_or(max_line_size, mail_key(id), () => has_mail(id)) else continue
+    run_line(id, line)
+  }
+}
+
+fn has_mail(id: VisitorId) -> Bool { shared_state.read(Shared, hall => hall.has_mail(id)) }
+
+// People type these lines by hand, so a slip doesn't close the connection. The listener itself
+// closes one that a web page has opened.
+fn run_line(id: VisitorId, line: [u8]) {
+  shared_state.change(
+    Shared,
+    (hall, tx) => hall.run(edit tx, id, protocol.parse(line)),
+  ) catch refusal {
+    notice = Notice { to: id, text: "! {refusal.reason}\n" }
+    shared_state.change(Shared, (hall, tx) => hall.deliver(edit tx, [notice]))
   }
 }
 

@@ -1,0 +1,108 @@
+// The state that all connections share: the visitors and the rooms. A change runs on a draft, so if
+// it fails or panics, the state stays as it was.
+import shared_state { SharedState, Table, Tx }
+import tasks
+import ./outbox { Notice, Outbox, VisitorId }
+import ./protocol { Command, Name, Refusal }
+import ./room { Room }
+
+const max_rooms_listed = 20
+const mail_added = tasks.Notify.new()
+
+pub shared port Shared = SharedState<Hall>
+
+data Visitor { room: Name? = none, outbox: Outbox = Outbox {} }
+
+// A room lasts only while a visitor is in it, so the listener's limit on connections bounds both.
+pub type Hall {
+  visitors: Table<VisitorId, Visitor> = Table(),
+  rooms: Table<Name, Room> = Table(),
+  arrivals: Int = 0,
+}
+
+fn Hall.visit_tables(edit self, edit pass: shared_state.Visitor) {
+  @visitors.visit(edit pass)
+  @rooms.visit(edit pass)
+}
+
+pub fn new() -> SharedState<Hall> { shared_state.new(Hall {}, Hall.visit_tables) }
+
+// ## Connections
+
+pub fn Hall.arrive(edit self) -> VisitorId {
+  @arrivals += 1
+  id = VisitorId(@arrivals)
+  @visitors.put(id, Visitor {})
+  id
+}
+
+pub fn Hall.depart(edit self, edit tx: Tx, id: VisitorId) {
+  if @visitors.at(id).room is some(room) { @deliver(edit tx, @leave(id, room)) }
+  @visitors.remove(id)
+}
+
+// ## Mail
+
+pub fn mail_key(id: VisitorId) -> tasks.Notify { mail_added.derive(Int(id)) }
+
+pub fn Hall.has_mail(self, id: VisitorId) -> Bool { not @visitors.at(id).outbox.text.is_empty() }
+
+pub fn Hall.take_mail(edit self, id: VisitorId) -> Outbox {
+  replace(edit @visitors.at_to_edit(id).outbox, Outbox {})
+}
+
+pub fn Hall.deliver(edit self, edit tx: Tx, notices: [Notice]) {
+  for notice in notices {
+    @visitors.at_to_edit(notice.to).outbox.add(notice)
+    tx.wake_all(mail_key(notice.to))
+  }
+}
+
+// ## Commands
+
+pub fn Hall.run(edit self, edit tx: Tx, id: VisitorId, command: Command) fails Refusal {
+  notices: List<Notice> = match command {
+    :nothing => []
+    :help => [Notice { to: id, text: protocol.help }]
+    :quit => [Notice { to: id, text: "Goodbye.\n", cue: :hang_up }]
+    :rooms => [Notice { to: id, text: @list_rooms() }]
+    :join(room, name) => {
+      @enter(id, room)
+      @rooms.get_or_insert(room, Room(room)).join(id, name)
+    }
+    :leave => @leave(id, @room_of(id)) + [Notice { to: id, text: "You leave the room.\n" }]
+  }
+
+  @deliver(edit tx, notices)
+}
+
+fn Hall.list_rooms(self) -> Text {
+  open = @rooms.keys_where((_, room) => room.has_free_seat()).sorted()
+  if open.is_empty() {
+    return "No room has a free seat. Make one with: join ROOM NAME\n"
+  }
+
+  listed = open.first_items(max_rooms_listed).map(name => @rooms.at(name).roll_call()).join("")
+  if open.size <= max_rooms_listed { return listed }
+  "{listed}And {open.size - max_rooms_listed} more.\n"
+}
+
+fn Hall.room_of(self, id: VisitorId) -> Name {
+  @visitors.at(id).room else fail Refusal { reason: "First sit down, with: join ROOM NAME" }
+}
+
+fn Hall.enter(edit self, id: VisitorId, room: Name) {
+  edit visitor = @visitors.at_to_edit(id)
+  if visitor.room is not none {
+    fail Refusal { reason: "First leave the room that you're in." }
+  }
+
+  visitor.room = room
+}
+
+fn Hall.leave(edit self, id: VisitorId, room: Name) -> List<Notice> {
+  @visitors.at_to_edit(id).room = none
+  notices = @rooms.at_to_edit(room).leave(id)
+  if @rooms.at(room).is_empty() { @rooms.remove(room) }
+  notices
+}

@@ -1,0 +1,25 @@
+// What a visitor has yet to be sent. Only their own task writes to their socket, so one who reads
+// slowly holds up nobody else.
+
+pub const max_outbox_size = 64 << 10
+
+pub type VisitorId = distinct Int
+
+// What a connection does once it has sent the text.
+pub type Cue = carry_on | hang_up
+
+pub data Notice { to: VisitorId, text: Text, cue: Cue = :carry_on }
+
+pub data Outbox { text: Text = "", cue: Cue = :carry_on }
+
+pub fn Outbox.add(edit self, notice: Notice) {
+  if @cue is :hang_up { return }
+  if @text.size + notice.text.size > max_outbox_size {
+    @text.add("! You fell too far behind.\n")
+    @cue = :hang_up
+    return
+  }
+
+  @text.add(notice.text)
+  if notice.cue is not :carry_on { @cue = notice.cue }
+}
