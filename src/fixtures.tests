@@ -24,3 +24,8 @@ pub fn stacked_game(ann: [Wish], bo: [Wish]) -> Game {
   bag = List.filled_by(45, index => Scenery.all[4 - index % 5])
   Game([Player("Ann", ann + filler), Player("Bo", bo + filler)], bag)
 }
+
+pub fn word_after(text: Str, label: Str) -> Text {
+  rest = text.cut_text(label).1 else panic("the label isn't in the text")
+  rest.words().first() else panic("nothing follows the label")
+}

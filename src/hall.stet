@@ -2,6 +2,7 @@
 // it fails or panics, the state stays as it was.
 import shared_state { SharedState, Table, Tx }
 import tasks
+import ./guide
 import ./outbox { Notice, Outbox, VisitorId }
 import ./protocol { Command, Name, Refusal }
 import ./room { Room }
@@ -63,7 +64,8 @@ pub fn Hall.deliver(edit self, edit tx: Tx, notices: [Notice]) {
 pub fn Hall.run(edit self, edit tx: Tx, id: VisitorId, command: Command) fails Refusal {
   notices: List<Notice> = match command {
     :nothing => []
-    :help => [Notice { to: id, text: protocol.help }]
+    :help => [Notice { to: id, text: guide.commands }]
+    :rules => [Notice { to: id, text: guide.rules }]
     :quit => [Notice { to: id, text: "Goodbye.\n", cue: :hang_up }]
     :rooms => [Notice { to: id, text: @list_rooms() }]
     :join(room, name) => {
@@ -71,6 +73,7 @@ pub fn Hall.run(edit self, edit tx: Tx, id: VisitorId, command: Command) fails R
       @rooms.get_or_insert(room, Room(room)).join(id, name)
     }
     :leave => @leave(id, @room_of(id)) + [Notice { to: id, text: "You leave the room.\n" }]
+    :in_room(request) => @rooms.at_to_edit(@room_of(id)).run(id, request)
   }
 
   @deliver(edit tx, notices)

@@ -1,6 +1,7 @@
 // These tests run the real main on a simulated network and clock.
 import tasks
-import server/scenarios { checkpoint, close, send_sigterm, write_bytes }
+import server/scenarios { checkpoint, close, send_sigterm, wait, write_bytes }
+import ./fixtures { word_after }
 
 with scenarios
 
@@ -41,7 +42,7 @@ test "a room hears who comes and goes, and is gone once it's empty" {
     expect send("ann", "join attic ann\n").ends_with("ann joins. In attic: ann.\n")
     _ = send("bo", "join attic bo\n")
     _ = send("cy", "join barn cy\n")
-    expect receive("ann") == "bo joins. In attic: ann, bo.\n"
+    expect receive("ann") == "bo joins. In attic: ann, bo.\nType start when everyone is here.\n"
     expect send("cy", "rooms\n") == "In attic: ann, bo.\nIn barn: cy.\n"
 
     close("bo")
@@ -74,5 +75,77 @@ test "a long list of rooms is cut short" {
   with_server(() => {
     for i in 10..32 { _ = send("p{i}", "join room{i} ann\n") }
     expect send("p10", "rooms\n").ends_with("In room29: ann.\nAnd 2 more.\n")
+  })
+}
+
+// ## Playing
+
+// Starts a game for ann and bo, and returns what each of them is first shown.
+fn start_game() -> (Text, Text) {
+  for name in ["ann", "bo"] { _ = send(name, "join attic {name}\n") }
+  _ = receive("ann")
+  (send("ann", "start\n"), receive("bo"))
+}
+
+test "a game needs two players, and takes no more once it has begun" {
+  with_server(() => {
+    expect send("cy", "join barn cy\nstart\n").ends_with("! A game needs at least 2 players.\n")
+    expect send("cy", "crank 1\n") == "! No game is being played. Type start to begin one.\n"
+    _ = start_game()
+    expect send("bo", "start\n") == "! A game is already being played.\n"
+    expect send("cy", "leave\njoin attic cy\n").ends_with("! That room has no free seat.\n")
+  })
+}
+
+test "both players follow a turn, and only one can play it" {
+  with_server(() => {
+    (ann, bo) = start_game()
+    expect ann.ends_with("Your turn: paint or swap (2 left), then crank 1, 2 or 3.\n")
+    expect bo.ends_with("It's ann's turn.\n")
+    expect send("bo", "crank 1\n") == "! It isn't your turn.\n"
+
+    tile = word_after(ann, "Tray: ").trim_suffix(",")
+    expect send("ann", "paint {tile} near 0\n") == "! That panel has already entered the window.\n"
+    expect send("ann", "paint {tile} near 1\n").contains("< {tile}")
+    expect receive("bo") == "ann paints {tile} on near 1.\n"
+    expect send("ann", "swap 1\n").contains("Your wishes:")
+    expect receive("bo") == "ann swaps a wish.\n"
+
+    _ = send("ann", "crank 3\n")
+    next = receive("bo")
+    expect next.starts_with("\nann cranks 3 notches.\n") and next.contains("\n'= near {tile} ")
+    expect next.ends_with(send("bo", "look\n"))
+  })
+}
+
+test "a turn can be skipped only while its player is away" {
+  with_server(() => {
+    _ = start_game()
+    expect send("bo", "skip\n") == "! It's ann's turn, and they're still here.\n"
+    if each(true, false) { close("ann") } else { _ = send("ann", "leave\n") }
+    expect receive("bo") == "ann is away. When it's their turn, you can wait or type skip.\n"
+    skipped = send("bo", "skip\n")
+    expect skipped.starts_with("\nbo cranks 1 notch for ann.\n") and skipped.contains("Your turn")
+  })
+}
+
+test "a player who goes silent is away after half an hour" {
+  with_server(() => {
+    _ = start_game()
+    wait(20m)
+    _ = send("bo", "\n")
+    wait(11m)
+    expect receive("ann") == "! You were silent for too long.\n"
+    expect receive("bo").starts_with("ann is away.")
+  })
+}
+
+test "a player who stops reading holds up nobody, and is soon away" {
+  with_server(() => {
+    _ = start_game()
+    _ = write_bytes("bo", "look\n".repeat(200), 0s)
+    expect send("ann", "crank 1\n").ends_with("It's bo's turn.\n")
+    wait(2m)
+    expect receive("ann").starts_with("bo is away.")
   })
 }

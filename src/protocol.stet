@@ -1,35 +1,70 @@
 // The lines that a client sends.
+import ./player { Slot, hand_size }
+import ./scenery { Layer, Scenery }
+import ./scroll { Notches }
 
 pub type Name = Text
   where 1 <= it.size <= 12 and it.bytes.all(byte => byte is 'a'..='z' | '0'..='9')
 
-pub type Command = nothing | help | quit | rooms | join(room: Name, name: Name) | leave
+pub type Move = paint(scenery: Scenery, layer: Layer, ahead: Int) | swap(Slot) | crank(Notches)
+
+pub type RoomCommand = start | look | skip | move(Move)
+
+pub type Command =
+  | nothing
+  | help
+  | rules
+  | quit
+  | rooms
+  | join(room: Name, name: Name)
+  | leave
+  | in_room(RoomCommand)
 
 // Why a line was turned down, in the words that its sender reads.
 pub data Refusal { reason: Text }
 
-pub const help: Str = """
-  rooms               list the rooms that have a free seat
-  join ROOM NAME      sit down in a room, which is made if it's new
-  leave               leave the room
-  quit                hang up
-
-  """
+const paint_usage = Refusal { reason: "Give a tile, a layer and a panel, as in: paint tree near 2" }
+const swap_usage = Refusal { reason: "Give the number of one of your wishes, as in: swap 2" }
+const crank_usage = Refusal { reason: "The scroll only winds forward: crank 1, 2 or 3." }
 
 pub fn parse(line: [u8]) -> Command fails Refusal {
   text = line.utf8_lossy().lower_ascii()
-  match text.words().list() {
+  words = text.words().list()
+  match words {
     [] => :nothing
     ["help"] => :help
+    ["rules"] => :rules
     ["quit"] => :quit
     ["rooms"] => :rooms
     ["join", room, name] => :join(parse_name(room), parse_name(name))
     ["join", ..] => fail Refusal { reason: "Give a room and your name, as in: join attic ann" }
     ["leave"] => :leave
+    ["start"] => :in_room(:start)
+    ["look"] => :in_room(:look)
+    ["skip"] => :in_room(:skip)
+    ["paint", ..] => :in_room(:move(parse_paint(words[1..]) else fail paint_usage))
+    ["swap", ..] => :in_room(:move(parse_swap(words[1..]) else fail swap_usage))
+    ["crank", ..] => :in_room(:move(parse_crank(words[1..]) else fail crank_usage))
     else => fail Refusal { reason: "That isn't a command. Type help for the list." }
   }
 }
 
 fn parse_name(word: Str) -> Name {
   Name.of(word) else fail Refusal { reason: "A name is 1 to 12 letters (a to z) or digits." }
+}
+
+fn parse_paint(details: [Str]) -> Move? {
+  [scenery, layer, ahead] = details else return none
+  :paint(try Scenery.from_name(scenery), try Layer.from_name(layer), try ahead.to_int())
+}
+
+fn parse_swap(details: [Str]) -> Move? {
+  [word] = details else return none
+  number = try word.to_int()
+  if 1 <= number <= hand_size { :swap(number - 1) } else { none }
+}
+
+fn parse_crank(details: [Str]) -> Move? {
+  [word] = details else return none
+  :crank(try Notches.of(try word.to_int()))
 }

@@ -1,16 +1,25 @@
 // One room: who sits in it, and what each of them is told when something happens there.
-import ./game { max_players }
+import ./deal
+import ./game { Game, MoveRefusal, max_players, min_players }
 import ./outbox { Notice, VisitorId }
-import ./protocol { Name, Refusal }
+import ./protocol { Move, Name, Refusal, RoomCommand }
+import ./screen
+import ./scroll { PaintRefusal }
 
-data Seat { name: Name, visitor: VisitorId }
+// During a game, a seat is kept for a player who is away, and has no visitor.
+data Seat { name: Name, visitor: VisitorId? }
 
-pub type Room { name: Name, seats: List<Seat> = [] }
+// During a game, the seats are in the same order as its players.
+pub type Room { name: Name, seats: List<Seat> = [], game: Game? = none }
+
+const no_game = Refusal { reason: "No game is being played. Type start to begin one." }
 
 pub fn Room.new(name: Name) -> Room { Room { name } }
 
-pub fn Room.is_empty(self) -> Bool { @seats.is_empty() }
-pub fn Room.has_free_seat(self) -> Bool { @seats.size < max_players }
+// ## Seats
+
+pub fn Room.is_empty(self) -> Bool { @seats.all(seat => seat.visitor is none) }
+pub fn Room.has_free_seat(self) -> Bool { @game is none and @seats.size < max_players }
 
 pub fn Room.roll_call(self) -> Text { "In {@name}: {@seats.map(seat => seat.name).join(", ")}.\n" }
 
@@ -21,24 +30,137 @@ pub fn Room.join(edit self, visitor: VisitorId, name: Name) -> List<Notice> {
   }
 
   @seats.push(Seat { name, visitor })
-  @tell_each(_ => "{name} joins. {@roll_call()}")
+  hint = if @seats.size >= min_players { "Type start when everyone is here.\n" } else { "" }
+  @tell_each(_ => "{name} joins. {@roll_call()}{hint}")
 }
 
 pub fn Room.leave(edit self, visitor: VisitorId) -> List<Notice> {
-  name = @seats.remove(@seat_of(visitor)).name
-  @tell_each(_ => "{name} leaves. {@roll_call()}")
+  seat = @seat_of(visitor)
+  name = @seats[seat].name
+  if @game is none {
+    _ = @seats.remove(seat)
+    return @tell_each(_ => "{name} leaves. {@roll_call()}")
+  }
+
+  @seats[seat].visitor = none
+  @tell_each(_ => away_notice(name))
+}
+
+fn away_notice(name: Name) -> Text {
+  "{name} is away. When it's their turn, you can wait or type skip.\n"
 }
 
 fn Room.seat_of(self, visitor: VisitorId) -> Size {
   @seats.find_where(seat => seat.visitor == visitor) else panic("a visitor's room has their seat")
 }
 
-// Words a notice for each seat.
+// ## Playing
+
+pub fn Room.run(edit self, visitor: VisitorId, command: RoomCommand) -> List<Notice> fails Refusal {
+  seat = @seat_of(visitor)
+  match command {
+    :start => @start(seat)
+    :look => [Notice { to: visitor, text: @look(seat) }]
+    :skip => @skip(seat)
+    :move(move) => @play(seat, move)
+  }
+}
+
+fn Room.start(edit self, starter: Size) -> List<Notice> {
+  if @game is not none { fail Refusal { reason: "A game is already being played." } }
+  if @seats.size < min_players {
+    fail Refusal { reason: "A game needs at least {min_players} players." }
+  }
+
+  @game = deal.new_game(@seats.map(seat => seat.name))
+  @tell_each(seat => "{@seats[starter].name} starts the game.\n{@look(seat)}")
+}
+
+fn Room.look(self, seat: Size) -> Text {
+  game = @game else return @roll_call()
+  next = @seats[game.seat_on_turn()]
+  reminder = if next.visitor is none { away_notice(next.name) } else { "" }
+  screen.table_for(game, seat) + screen.prompt(game, seat) + reminder
+}
+
+fn Room.play(edit self, mover: Size, move: Move) -> List<Notice> {
+  edit game = @game else fail no_game
+  make_move(edit game, mover, move)
+
+  name = @seats[mover].name
+  (news, aside) = match move {
+    :paint(scenery, layer, ahead) => {
+      ("{name} paints {scenery.name} on {layer.name} {ahead}.\n", screen.workbench(game))
+    }
+    :swap(_) => ("{name} swaps a wish.\n", screen.hand(game.players[mover]))
+    :crank(notches) => {
+      return @end_turn("{name} cranks {notches.with_noun("notch", "notches")}.")
+    }
+  }
+
+  prompt = screen.prompt(game, mover)
+  @tell_each(seat => if seat == mover { news + aside + prompt } else { news })
+}
+
+fn Room.skip(edit self, skipper: Size) -> List<Notice> {
+  edit game = @game else fail no_game
+  seat = game.seat_on_turn()
+  Seat { name, visitor } = @seats[seat]
+  if visitor is not none {
+    fail Refusal { reason: "It's {name}'s turn, and they're still here." }
+  }
+
+  make_move(edit game, seat, :crank(1))
+  @end_turn("{@seats[skipper].name} cranks 1 notch for {name}.")
+}
+
+// Shows everyone where a crank has stopped.
+fn Room.end_turn(edit self, news: Str) -> List<Notice> {
+  game = @game else panic("a turn ends only during a game")
+  if not game.is_over() { return @tell_each(seat => "\n{news}\n{@look(seat)}") }
+
+  notices = @tell_each(seat => "\n{news}\n{screen.table_for(game, seat)}")
+  @game = none
+  @seats.retain(seat => seat.visitor is not none)
+  notices
+}
+
+// Words a notice for each player who is here.
 fn Room.tell_each(self, text_for: fn(Size) -> Text) -> List<Notice> {
   var notices = List<Notice>()
   for index, seat in @seats {
-    notices.push(Notice { to: seat.visitor, text: text_for(index) })
+    if seat.visitor is some(to) { notices.push(Notice { to, text: text_for(index) }) }
   }
 
   notices
+}
+
+fn make_move(edit game: Game, seat: Size, move: Move) fails Refusal {
+  {
+    match move {
+      :paint(scenery, layer, ahead) => game.paint(seat, scenery, layer, ahead)
+      :swap(slot) => game.swap_wish(seat, slot)
+      :crank(notches) => game.crank(seat, notches)
+    }
+  } catch refusal {
+    reason = match refusal {
+      MoveRefusal(why) => explain_move(why)
+      PaintRefusal(why) => explain_paint(why)
+    }
+
+    fail Refusal { reason }
+  }
+}
+
+table explain_move(refusal: MoveRefusal) -> Str {
+  :game_over       => "The game is over."
+  :not_your_turn   => "It isn't your turn."
+  :no_actions_left => "You've taken both of your actions. Now crank 1, 2 or 3."
+  :not_in_tray     => "That tile isn't in the tray."
+}
+
+table explain_paint(refusal: PaintRefusal) -> Str {
+  :entered_window  => "That panel has already entered the window."
+  :out_of_reach    => "You can only reach the six panels ahead of the window."
+  :already_painted => "That panel is already painted."
 }

@@ -8,7 +8,7 @@ import ./outbox { Notice, VisitorId, max_outbox_size }
 import ./protocol
 
 const max_line_size = 256
-const greeting = "Welcome to The Cranked Landscape.\nType join ROOM NAME to sit down, or help.\n"
+const greeting = "Welcome to The Cranked Landscape.\nType join ROOM NAME to sit down, rules to learn the game, or help.\n"
 
 pub const options: listener.Options = listener.Options {
   idle_timeout: 30m,  // Long enough to wait through four other players' turns.

@@ -1,0 +1,37 @@
+// What `help` and `rules` print.
+
+pub const commands: Str = """
+  rules                   how to play
+  rooms                   list the rooms that have a free seat
+  join ROOM NAME          sit down in a room, which is made if it's new
+  start                   begin a game for the 2 to 5 players in the room
+  look                    see the table again
+  paint TILE LAYER PANEL  paint ahead of the window, as in: paint tree near 2
+  swap WISH               give up a wish for a new one, as in: swap 3
+  crank NOTCHES           wind on by 1, 2 or 3 notches, and end your turn
+  skip                    crank one notch for a player who is away
+  leave                   leave the room
+  quit                    hang up
+
+  """
+
+pub const rules: Str = """
+  A walker sets out along a painted scroll, which winds from right to left past
+  a window six panels wide. Each notch of the crank moves the far layer by one
+  panel and the near layer by two. Whatever is near hides what's behind it.
+
+  You hold three secret wishes, each for a certain view. On your turn, take up
+  to two actions: paint a tile from the tray, or swap a wish. You can paint on
+  any blank panel of the six ahead of the window. Then crank:
+
+    crank 1   brings in far 1        and near 1 to 2
+    crank 2   brings in far 1 to 2   and near 1 to 4
+    crank 3   brings in far 1 to 3   and near 1 to 6
+
+  Where the crank stops, each player scores every wish of theirs that's wholly
+  in view, and draws another. "In a row" means side by side, facing either way.
+  A thing can be on either layer unless the wish says near or far.
+
+  After the last round, the highest score wins.
+
+  """
