@@ -11,6 +11,7 @@ pub const commands: Str = """
   crank NOTCHES           wind on by 1, 2 or 3 notches, and end your turn
   skip                    crank one notch for a player who is away
   leave                   leave the room
+  rejoin ROOM KEY         take your seat back after leaving or being cut off
   quit                    hang up
 
   """

@@ -69,9 +69,11 @@ pub fn Hall.run(edit self, edit tx: Tx, id: VisitorId, command: Command) fails R
     :quit => [Notice { to: id, text: "Goodbye.\n", cue: :hang_up }]
     :rooms => [Notice { to: id, text: @list_rooms() }]
     :join(room, name) => {
-      @enter(id, room)
+      @check_unseated(id)
+      @visitors.at_to_edit(id).room = room
       @rooms.get_or_insert(room, Room(room)).join(id, name)
     }
+    :rejoin(room, key) => @rejoin(id, room, key)
     :leave => @leave(id, @room_of(id)) + [Notice { to: id, text: "You leave the room.\n" }]
     :in_room(request) => @rooms.at_to_edit(@room_of(id)).run(id, request)
   }
@@ -94,13 +96,30 @@ fn Hall.room_of(self, id: VisitorId) -> Name {
   @visitors.at(id).room else fail Refusal { reason: "First sit down, with: join ROOM NAME" }
 }
 
-fn Hall.enter(edit self, id: VisitorId, room: Name) {
-  edit visitor = @visitors.at_to_edit(id)
-  if visitor.room is not none {
+fn Hall.check_unseated(self, id: VisitorId) {
+  if @visitors.at(id).room is not none {
     fail Refusal { reason: "First leave the room that you're in." }
   }
+}
 
-  visitor.room = room
+fn Hall.rejoin(edit self, id: VisitorId, room: Name, key: Str) -> List<Notice> {
+  @check_unseated(id)
+  seat = @rooms.get(room)?.seat_with_key(key)
+    else return [Notice { to: id, text: "! No seat is being kept for that key.\n", cue: :hang_up }]
+
+  // The player's old connection may be dead without the server having noticed yet.
+  var notices = List<Notice>()
+  if @rooms.at(room).visitor_in(seat) is some(previous) {
+    @visitors.at_to_edit(previous).room = none
+    notices.push(Notice {
+      to: previous,
+      text: "! You've rejoined from elsewhere.\n",
+      cue: :hang_up,
+    })
+  }
+
+  @visitors.at_to_edit(id).room = room
+  notices + @rooms.at_to_edit(room).rejoin(id, seat)
 }
 
 fn Hall.leave(edit self, id: VisitorId, room: Name) -> List<Notice> {

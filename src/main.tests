@@ -149,3 +149,49 @@ test "a player who stops reading holds up nobody, and is soon away" {
     expect receive("ann").starts_with("bo is away.")
   })
 }
+
+// ## Coming back
+
+// Starts a game for ann and bo, and returns the line that gets ann's seat back.
+fn start_game_with_key() -> Text {
+  key = word_after(send("ann", "join attic ann\n"), "rejoin attic ")
+  expect not send("bo", "join attic bo\nstart\n").contains(key)
+  _ = receive("ann")
+  "rejoin attic {key}\n"
+}
+
+test "a player who was cut off finds the table as they left it" {
+  with_server(() => {
+    rejoin = start_game_with_key()
+    _ = send("ann", "swap 1\n")
+    before = send("ann", "look\n")
+    close("ann")
+    expect send("ann", rejoin).ends_with("ann is back.\n{before}")
+    expect send("bo", "skip\n").ends_with("! It's ann's turn, and they're still here.\n")
+  })
+}
+
+test "a wrong key gets no seat, and closes the connection" {
+  with_server(() => {
+    rejoin = start_game_with_key()
+    close("ann")
+    _ = receive("eve")
+    guess = each(rejoin.replace("attic", "barn"), "{rejoin[..rejoin.size - 2]}\n")
+    reply = write_bytes("eve", guess + "look\n", 1s)
+    expect reply.bytes() == "! No seat is being kept for that key.\n"
+    expect reply.is_closed()
+  })
+}
+
+test "when several use one key at once, the turn is played once and one keeps the seat" {
+  with_server(() => {
+    rejoin = start_game_with_key()
+    lines: List<(Text, Text)> = [("ann", ""), ("phone", rejoin), ("laptop", rejoin)]
+    replies = simulate(only: [], () => {
+      tasks.map(lines, ((name, line)) => send(name, "{line}crank 1\n"))
+    })
+
+    expect replies.count(reply => reply.ends_with("! You've rejoined from elsewhere.\n")) == 2
+    expect receive("bo").count("ann cranks") == 1
+  })
+}

@@ -17,6 +17,7 @@ pub type Command =
   | quit
   | rooms
   | join(room: Name, name: Name)
+  | rejoin(room: Name, key: Text)
   | leave
   | in_room(RoomCommand)
 
@@ -38,6 +39,10 @@ pub fn parse(line: [u8]) -> Command fails Refusal {
     ["rooms"] => :rooms
     ["join", room, name] => :join(parse_name(room), parse_name(name))
     ["join", ..] => fail Refusal { reason: "Give a room and your name, as in: join attic ann" }
+    ["rejoin", room, key] => :rejoin(parse_name(room), key)
+    ["rejoin", ..] => fail Refusal {
+      reason: "Give the room, and the key that you got when you joined.",
+    }
     ["leave"] => :leave
     ["start"] => :in_room(:start)
     ["look"] => :in_room(:look)

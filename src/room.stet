@@ -1,4 +1,6 @@
 // One room: who sits in it, and what each of them is told when something happens there.
+import codec
+import sha256
 import ./deal
 import ./game { Game, MoveRefusal, max_players, min_players }
 import ./outbox { Notice, VisitorId }
@@ -6,8 +8,9 @@ import ./protocol { Move, Name, Refusal, RoomCommand }
 import ./screen
 import ./scroll { PaintRefusal }
 
-// During a game, a seat is kept for a player who is away, and has no visitor.
-data Seat { name: Name, visitor: VisitorId? }
+// During a game, a seat is kept for a player who is away, and has no visitor. Whoever knows the key
+// can take the seat.
+data Seat { name: Name, key: Text, visitor: VisitorId? }
 
 // During a game, the seats are in the same order as its players.
 pub type Room { name: Name, seats: List<Seat> = [], game: Game? = none }
@@ -29,9 +32,22 @@ pub fn Room.join(edit self, visitor: VisitorId, name: Name) -> List<Notice> {
     fail Refusal { reason: "Someone in that room has that name." }
   }
 
-  @seats.push(Seat { name, visitor })
+  key = codec.hex(Random.bytes(16))
+  @seats.push(Seat { name, key, visitor })
   hint = if @seats.size >= min_players { "Type start when everyone is here.\n" } else { "" }
-  @tell_each(_ => "{name} joins. {@roll_call()}{hint}")
+  [Notice { to: visitor, text: "To come back mid-game: rejoin {@name} {key}\n" }]
+    + @tell_each(_ => "{name} joins. {@roll_call()}{hint}")
+}
+
+pub fn Room.seat_with_key(self, key: Str) -> Size? {
+  @seats.find_where(seat => sha256.constant_time_eq(seat.key, key))
+}
+
+pub fn Room.visitor_in(self, seat: Size) -> VisitorId? { @seats[seat].visitor }
+
+pub fn Room.rejoin(edit self, visitor: VisitorId, seat: Size) -> List<Notice> {
+  @seats[seat].visitor = visitor
+  @tell_each(_ => "{@seats[seat].name} is back.\n") + [Notice { to: visitor, text: @look(seat) }]
 }
 
 pub fn Room.leave(edit self, visitor: VisitorId) -> List<Notice> {
@@ -105,7 +121,7 @@ fn Room.play(edit self, mover: Size, move: Move) -> List<Notice> {
 fn Room.skip(edit self, skipper: Size) -> List<Notice> {
   edit game = @game else fail no_game
   seat = game.seat_on_turn()
-  Seat { name, visitor } = @seats[seat]
+  Seat { name, visitor, .. } = @seats[seat]
   if visitor is not none {
     fail Refusal { reason: "It's {name}'s turn, and they're still here." }
   }
