@@ -10,6 +10,7 @@ pub const commands: Str = """
   swap WISH               give up a wish for a new one, as in: swap 3
   crank NOTCHES           wind on by 1, 2 or 3 notches, and end your turn
   skip                    crank one notch for a player who is away
+  show                    watch the last game's show again
   leave                   leave the room
   rejoin ROOM KEY         take your seat back after leaving or being cut off
   quit                    hang up
@@ -33,6 +34,6 @@ pub const rules: Str = """
   in view, and draws another. "In a row" means side by side, facing either way.
   A thing can be on either layer unless the wish says near or far.
 
-  After the last round, the highest score wins.
+  After the last round, the highest score wins, and the whole show is played.
 
   """

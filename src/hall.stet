@@ -6,6 +6,7 @@ import ./guide
 import ./outbox { Notice, Outbox, VisitorId }
 import ./protocol { Command, Name, Refusal }
 import ./room { Room }
+import ./show { Frame }
 
 const max_rooms_listed = 20
 const mail_added = tasks.Notify.new()
@@ -57,6 +58,10 @@ pub fn Hall.deliver(edit self, edit tx: Tx, notices: [Notice]) {
     @visitors.at_to_edit(notice.to).outbox.add(notice)
     tx.wake_all(mail_key(notice.to))
   }
+}
+
+pub fn Hall.show_frame(self, id: VisitorId, index: Size) -> Frame? {
+  @rooms.at(try @visitors.at(id).room).show_frame(index)
 }
 
 // ## Commands

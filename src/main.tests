@@ -195,3 +195,45 @@ test "when several use one key at once, the turn is played once and one keeps th
     expect receive("bo").count("ann cranks") == 1
   })
 }
+
+// ## The show
+
+fn play_to_the_end() {
+  _ = start_game()
+  expect send("ann", "show\n") == "! The show comes at the end of a game.\n"
+  for turn in 0..20 { _ = send(["ann", "bo"][turn % 2], "crank 1\n") }
+  expect receive("ann").ends_with("the show begins. Press Enter to stop it.\n")
+}
+
+test "the show plays by itself after the last turn, and one viewer can stop or replay it" {
+  with_server(() => {
+    play_to_the_end()
+    wait(4s)
+    expect receive("bo").count("Scene ") == 1
+    expect send("bo", "\n") == "The show stops.\n"
+
+    wait(1m)
+    whole = receive("ann")
+    expect whole.count("Scene ") == 21 and whole.contains("~ The End ~")
+    expect receive("bo") == ""
+
+    _ = send("bo", "show\n")
+    wait(1m)
+    expect receive("bo") == whole
+  })
+}
+
+test "the show goes on as people come and go, and ends when a new game starts" {
+  with_server(() => {
+    play_to_the_end()
+    close("bo")
+    _ = send("cy", "join attic cy\n")
+    wait(5s)
+    seen = receive("ann")
+    expect seen.contains("cy joins. In attic: ann, cy.") and seen.contains("Scene 1 of 21")
+
+    _ = send("cy", "start\n")
+    wait(1m)
+    expect receive("ann").ends_with("then crank 1, 2 or 3.\n")
+  })
+}

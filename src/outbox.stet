@@ -6,7 +6,7 @@ pub const max_outbox_size = 64 << 10
 pub type VisitorId = distinct Int
 
 // What a connection does once it has sent the text.
-pub type Cue = carry_on | hang_up
+pub type Cue = carry_on | play_show | hang_up
 
 pub data Notice { to: VisitorId, text: Text, cue: Cue = :carry_on }
 

@@ -8,7 +8,7 @@ pub type Name = Text
 
 pub type Move = paint(scenery: Scenery, layer: Layer, ahead: Int) | swap(Slot) | crank(Notches)
 
-pub type RoomCommand = start | look | skip | move(Move)
+pub type RoomCommand = start | look | skip | show | move(Move)
 
 pub type Command =
   | nothing
@@ -47,6 +47,7 @@ pub fn parse(line: [u8]) -> Command fails Refusal {
     ["start"] => :in_room(:start)
     ["look"] => :in_room(:look)
     ["skip"] => :in_room(:skip)
+    ["show"] => :in_room(:show)
     ["paint", ..] => :in_room(:move(parse_paint(words[1..]) else fail paint_usage))
     ["swap", ..] => :in_room(:move(parse_swap(words[1..]) else fail swap_usage))
     ["crank", ..] => :in_room(:move(parse_crank(words[1..]) else fail crank_usage))

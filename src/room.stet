@@ -7,13 +7,18 @@ import ./outbox { Notice, VisitorId }
 import ./protocol { Move, Name, Refusal, RoomCommand }
 import ./screen
 import ./scroll { PaintRefusal }
+import ./show { Frame }
 
 // During a game, a seat is kept for a player who is away, and has no visitor. Whoever knows the key
 // can take the seat.
 data Seat { name: Name, key: Text, visitor: VisitorId? }
 
-// During a game, the seats are in the same order as its players.
-pub type Room { name: Name, seats: List<Seat> = [], game: Game? = none }
+pub type Room {
+  name: Name,
+  seats: List<Seat> = [],  // During a game, these are in the same order as its players.
+  game: Game? = none,
+  last_game: Game? = none,  // Kept for its show, until the next game starts.
+}
 
 const no_game = Refusal { reason: "No game is being played. Type start to begin one." }
 
@@ -78,6 +83,7 @@ pub fn Room.run(edit self, visitor: VisitorId, command: RoomCommand) -> List<Not
     :start => @start(seat)
     :look => [Notice { to: visitor, text: @look(seat) }]
     :skip => @skip(seat)
+    :show => [@replay(visitor)]
     :move(move) => @play(seat, move)
   }
 }
@@ -89,6 +95,7 @@ fn Room.start(edit self, starter: Size) -> List<Notice> {
   }
 
   @game = deal.new_game(@seats.map(seat => seat.name))
+  @last_game = none
   @tell_each(seat => "{@seats[starter].name} starts the game.\n{@look(seat)}")
 }
 
@@ -135,11 +142,21 @@ fn Room.end_turn(edit self, news: Str) -> List<Notice> {
   game = @game else panic("a turn ends only during a game")
   if not game.is_over() { return @tell_each(seat => "\n{news}\n{@look(seat)}") }
 
-  notices = @tell_each(seat => "\n{news}\n{screen.table_for(game, seat)}")
-  @game = none
+  notices = @tell_each(seat => "\n{news}\n{screen.table_for(game, seat)}{show.overture}")
+  @last_game = @game.take()
   @seats.retain(seat => seat.visitor is not none)
-  notices
+  notices.map(notice => Notice { ..notice, cue: :play_show })
 }
+
+fn Room.replay(self, visitor: VisitorId) -> Notice {
+  if @last_game is none {
+    fail Refusal { reason: "The show comes at the end of a game." }
+  }
+
+  Notice { to: visitor, text: show.overture, cue: :play_show }
+}
+
+pub fn Room.show_frame(self, index: Size) -> Frame? { show.frame(try @last_game, index) }
 
 // Words a notice for each player who is here.
 fn Room.tell_each(self, text_for: fn(Size) -> Text) -> List<Notice> {

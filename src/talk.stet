@@ -6,6 +6,7 @@ import server/listener
 import ./hall { Shared, mail_key }
 import ./outbox { Notice, VisitorId, max_outbox_size }
 import ./protocol
+import ./show
 
 const max_line_size = 256
 const greeting = "Welcome to The Cranked Landscape.\nType join ROOM NAME to sit down, rules to learn the game, or help.\n"
@@ -31,15 +32,49 @@ pub fn handle_connection(edit connection: listener.Connection) {
   converse(edit connection, visit.id)
 }
 
+// How far a visitor has got through the show. Each watches at their own pace.
+data Playhead { next_frame: Size, due: MonotonicTime }
+
 fn converse(edit connection: listener.Connection, id: VisitorId) {
+  var playhead: Playhead? = none
   loop {
     mail = shared_state.change(Shared, (hall, _) => hall.take_mail(id))
     connection.send(mail.text)
-    if mail.cue is :hang_up { return }
+    match mail.cue {
+      :carry_on => {}
+      :play_show => playhead = Playhead {
+        next_frame: 0,
+        due: Clock.monotonic() + show.overture_time,
+      }
+      :hang_up => return
+    }
 
     connection.mark_idle()
+    if playhead is some(current) {
+      playhead = watch(edit connection, id, current)
+      continue
+    }
+
     line = connection.read_line_or(max_line_size, mail_key(id), () => has_mail(id)) else continue
     run_line(id, line)
+  }
+}
+
+// Sends the next frame when it's due, unless mail or input comes first. Returns none if the show is
+// over for this visitor.
+fn watch(edit connection: listener.Connection, id: VisitorId, playhead: Playhead) -> Playhead? {
+  time_left = playhead.due - Clock.monotonic()
+  match connection.wait_for_input_or(mail_key(id), time_left, () => has_mail(id)) {
+    :condition_met => playhead
+    :input => {
+      connection.send("The show stops.\n")
+      none
+    }
+    :timed_out => {
+      frame = try shared_state.read(Shared, hall => hall.show_frame(id, playhead.next_frame))
+      connection.send(frame.text)
+      Playhead { next_frame: playhead.next_frame + 1, due: Clock.monotonic() + frame.time }
+    }
   }
 }
 
