@@ -1,0 +1,172 @@
+#!/usr/bin/env python3
+"""Plays whole games against the built server, in several rooms at once.
+
+Each room's referee keeps a scroll of its own, and checks every window, score and wish that the
+players are sent against it.
+"""
+import itertools
+import os
+import random
+import re
+import socket
+import subprocess
+from concurrent.futures import ThreadPoolExecutor
+
+WIDTH = 6
+SPEED = {"far": 1, "near": 2}
+ROUNDS = {2: 10, 3: 8, 4: 6, 5: 5}
+PROMPT = r"Round \d+ of|The lamp is lit"
+
+
+class Client:
+    def __init__(self, name):
+        self.name = name
+        self.socket = socket.create_connection(("127.0.0.1", int(os.environ["PORT"])), timeout=60)
+        self.lines = self.socket.makefile()
+
+    def send(self, line):
+        self.socket.sendall(f"{line}\n".encode())
+
+    def read_until(self, last_line):
+        text = ""
+        for line in self.lines:
+            assert not line.startswith("!"), line
+            # A list of players can wrap without harm, but the rest has to fit a terminal.
+            assert len(line) <= 80 or line.count("longestname") > 1, line
+            text += line
+            if re.match(last_line, line):
+                return text
+        raise EOFError(text)
+
+
+class Wish:
+    def __init__(self, title, points, things, layout):
+        self.title, self.points, self.is_row = title, int(points), layout == "in a row"
+        self.things = re.split(r", | \| ", things)
+
+    def is_in(self, view):
+        choices = [[c for c in range(WIDTH) if view[c].endswith(thing)] for thing in self.things]
+        return any(
+            len(set(columns)) == len(columns)
+            and (not self.is_row or all(abs(a - b) == 1 for a, b in zip(columns, columns[1:])))
+            for columns in itertools.product(*choices)
+        )
+
+
+def read_hand(screen):
+    cards = re.findall(r"^  \d\. (.*?) +(\d+) points: (.*) (anywhere|in a row)$", screen, re.M)
+    return [Wish(*card) for card in cards]
+
+
+def read_view(screen):
+    sill = re.search(r"^'=(.*)='$", screen, re.M)[1]
+    return [sill[12 * column : 12 * column + 12].strip("= ") for column in range(WIDTH)]
+
+
+def read_scroll(screen):
+    """A scroll maps (layer, distance from the window's left edge) to a tile."""
+    return {
+        (layer, column): tile
+        for layer, row in re.findall(r"^(far|near) (.*)$", screen, re.M)
+        for column, tile in enumerate(row.replace("<", "").split())
+        if tile.isalpha()
+    }
+
+
+def cranked(scroll, notches):
+    return {(layer, at - notches * SPEED[layer]): tile for (layer, at), tile in scroll.items()}
+
+
+def view_of(scroll):
+    view = [""] * WIDTH
+    for layer, column in itertools.product(["far", "near"], range(WIDTH)):
+        if (layer, column) in scroll:
+            view[column] = f"{layer} {scroll[layer, column]}"
+    return view
+
+
+def best_turn(scroll, tray, hand, rng):
+    """Tries some turns at random, and returns the strokes and crank that score the most."""
+    blanks = [p for p in itertools.product(SPEED, range(WIDTH, 2 * WIDTH)) if p not in scroll]
+
+    def gain(turn):
+        view = view_of(cranked(scroll | turn[0], turn[1]))
+        return sum(wish.points for wish in hand if wish.is_in(view))
+
+    def any_turn():
+        panels = rng.sample(blanks, min(2, len(blanks)))
+        return dict(zip(panels, rng.sample(tray, 2))), rng.randint(1, 3)
+
+    return max((any_turn() for _ in range(500)), key=gain)
+
+
+def play(room, count):
+    """Plays one game, and returns its clients, the view at each stop, and the scores."""
+    clients = [Client(f"longestname{seat}") for seat in range(count)]
+    for client in clients:
+        client.send(f"help\nrules\njoin {room} {client.name}")
+        client.read_until(f"{client.name} joins")
+    clients[0].send("start")
+    screens = [client.read_until(PROMPT) for client in clients]
+    scroll, position, scores, rng = read_scroll(screens[0]), 0, [0] * count, random.Random(room)
+    views = {0: view_of(scroll)}
+
+    for _, mover in itertools.product(range(ROUNDS[count]), range(count)):
+        assert ["Your turn" in screen for screen in screens] == [s == mover for s in range(count)]
+        hands = [read_hand(screen) for screen in screens]
+        assert all(len(hand) == 3 for hand in hands), screens
+        tray = re.search(r"^Tray: (.*)$", screens[mover], re.M)[1].split(", ")
+        strokes, notches = best_turn(scroll, tray, hands[mover], rng)
+        for (layer, at), tile in strokes.items():
+            clients[mover].send(f"paint {tile} {layer} {at - WIDTH + 1}")
+            clients[mover].read_until(PROMPT)
+        clients[mover].send(f"crank {notches}")
+        screens = [client.read_until(PROMPT) for client in clients]
+
+        scroll, position = cranked(scroll | strokes, notches), position + notches
+        view = views[position] = view_of(scroll)
+        due = [(seat, wish) for seat in range(count) for wish in hands[seat] if wish.is_in(view)]
+        for seat, wish in due:
+            scores[seat] += wish.points
+        for screen in screens:
+            check_screen(screen, view, due, scores, hands)
+
+    assert all("The lamp is lit" in screen for screen in screens), screens
+    return clients, views, scores
+
+
+def check_screen(screen, view, due, scores, hands):
+    assert read_view(screen) == view, screen
+    granted = re.findall(r"^\* longestname(\d) \+\d+ (.*):", screen, re.M)
+    assert granted == [(str(seat), wish.title) for seat, wish in due], screen
+    assert [int(score) for score in re.findall(r"longestname\d (\d+)", screen)] == scores, screen
+    known = {wish.title for wish in read_hand(screen)} | {wish.title for _, wish in due}
+    secrets = {wish.title for hand in hands for wish in hand} - known
+    assert not any(title in screen for title in secrets), screen
+
+
+def play_and_watch(room, count):
+    clients, views, scores = play(room, count)
+    for position in range(4):  # The whole show takes over a minute.
+        frames = [client.read_until("'=") for client in clients]
+        assert all(f"Scene {position + 1} of {max(views) + 1}" in frame for frame in frames), frames
+        assert position not in views or read_view(frames[0]) == views[position], frames
+    return sum(scores)
+
+
+def main():
+    command = [os.environ["PROGRAM"], "--listen", f"127.0.0.1:{os.environ['PORT']}"]
+    with subprocess.Popen(command, stdout=subprocess.PIPE) as server:
+        try:
+            assert server.stdout.readline().startswith(b"listening")
+            counts = [2, 3, 4, 5] * 2
+            with ThreadPoolExecutor(len(counts)) as pool:
+                rooms = [f"longestroom{number}" for number in range(len(counts))]
+                assert sum(pool.map(play_and_watch, rooms, counts)) > 0
+        finally:
+            server.terminate()
+    assert server.returncode == 0
+
+
+if __name__ == "__main__":
+    main()
