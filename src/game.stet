@@ -52,9 +52,12 @@ pub fn Game.new(take players: List<Player>, take bag: List<Scenery>) -> Game {
   game
 }
 
+// A tray that's full of one tile leaves nothing to choose, so a third copy stays in the bag for as
+// long as there's anything else to draw.
 fn refill(edit tray: List<Scenery>, edit bag: List<Scenery>) {
   while tray.size < tray_size {
-    tray.push(bag.pop() else panic("the bag lasts the whole game"))
+    varied = bag.find_last_where(tile => tray.count(other => other == tile) < 2)
+    tray.push(bag.remove(varied else (bag.size - 1)))
   }
 }
 

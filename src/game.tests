@@ -50,6 +50,14 @@ test "a turn has two actions, and the tray is refilled only when it ends" {
   expect game.tray.size == 5 and game.actions_left == 2
 }
 
+test "the tray gets a third copy of a tile only when the bag has nothing else" {
+  players = stacked_game([], []).players
+  hills = List.filled(45, Scenery.hill)
+  others: List<Scenery> = [:sun, :tree, :tree]
+  expect Game(players, others + hills).tray == [:hill, :hill, :tree, :tree, :sun]
+  expect Game(players, hills).tray == hills[..5]
+}
+
 test "everyone gets as many turns, and the bag lasts even if they paint all they can" {
   (count, rounds) = each((2, 10), (3, 8), (4, 6), (5, 5))
   var game = deal.new_game(List.filled_by(count, seat => "player{seat}"))

@@ -40,7 +40,7 @@ pub table Wish   | title: Str         | points: Int | layout: Layout | things: [
   avenue         | "The Avenue"       | 7           | :row           | [house, tree, tree, house]
   postcard       | "Postcard"         | 7           | :row           | [sun, hill, house, tree]
   last_inn       | "The Last Inn"     | 7           | :row           | [house, tree, hill, rain]
-  wide_world     | "The Wide World"   | 7           | :anywhere      | [hill, tree, house, sun, rain]
+  wide_world     | "The Wide World"   | 5           | :anywhere      | [hill, tree, house, sun, rain]
 }
 
 pub fn Wish.pattern(self) -> Pattern { Pattern { layout: @layout, things: @things } }
