@@ -71,6 +71,17 @@ test "when six join at once, five get a seat" {
   })
 }
 
+test "a flood of lines reaches the room slowly, and none is lost" {
+  with_server(() => {
+    _ = send("ann", "join attic ann\n")
+    _ = write_bytes("bo", "join attic bo\nleave\n".repeat(150), 0s)
+    wait(5s)
+    expect (write_bytes("ann", "", 1ms).bytes().utf8_lossy().count("bo joins") - 100).abs() <= 2
+    wait(6s)
+    expect receive("bo").count("You leave the room.") == 150
+  })
+}
+
 test "a long list of rooms is cut short" {
   with_server(() => {
     for i in 10..32 { _ = send("p{i}", "join room{i} ann\n") }

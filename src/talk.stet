@@ -1,5 +1,6 @@
 // Handles one connection: it reads each line, and sends whatever its visitor has been told.
 import net
+import rate_limit
 import shared_state
 import tasks
 import server/listener
@@ -10,6 +11,9 @@ import ./show
 
 const max_line_size = 256
 const greeting = "Welcome to The Cranked Landscape.\nType join ROOM NAME to sit down, rules to learn the game, or help.\n"
+
+// Far faster than anyone types, but too slow to overflow a rival's outbox and get them cut off.
+const pace = rate_limit.BucketLimit { n: 20, per: 1s, burst: 100 }
 
 pub const options: listener.Options = listener.Options {
   idle_timeout: 30m,  // Long enough to wait through four other players' turns.
@@ -37,6 +41,7 @@ data Playhead { next_frame: Size, due: MonotonicTime }
 
 fn converse(edit connection: listener.Connection, id: VisitorId) {
   var playhead: Playhead? = none
+  var allowance = rate_limit.Bucket.full(pace, Clock.monotonic())
   loop {
     mail = shared_state.change(Shared, (hall, _) => hall.take_mail(id))
     connection.send(mail.text)
@@ -56,7 +61,15 @@ fn converse(edit connection: listener.Connection, id: VisitorId) {
     }
 
     line = connection.read_line_or(max_line_size, mail_key(id), () => has_mail(id)) else continue
+    keep_pace(edit connection, edit allowance)
     run_line(id, line)
+  }
+}
+
+fn keep_pace(edit connection: listener.Connection, edit allowance: rate_limit.Bucket) {
+  while allowance.try_take(pace, Clock.monotonic()) is :wait(delay) {
+    connection.flush()
+    if tasks.sleep(delay) is not :woke { fail listener.EndReason.aborted }
   }
 }
 
