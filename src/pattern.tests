@@ -1,4 +1,3 @@
-import arrays
 import ./fixtures { view_of }
 
 const tree = Thing { scenery: :tree }
@@ -51,8 +50,11 @@ test "a pattern matches just when each thing can have a column of its own" (
   wanted: [Draw; 4],
   shown: [Draw; window_width],
 ) {
-  view: View =
-    arrays.map(shown, draw => draw.layer.map(layer => Sight { layer, scenery: draw.scenery() }))
+  var view: View = [none; window_width]
+  for column, draw in shown {
+    view[column] = draw.layer.map(layer => Sight { layer, scenery: draw.scenery() })
+  }
+
   for size in 0..=wanted.size {
     things = wanted[..size].map(draw => Thing { scenery: draw.scenery(), layer: draw.layer })
     pattern = Pattern { layout, things }

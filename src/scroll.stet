@@ -1,5 +1,4 @@
 // The scroll: two layers of panels that wind from right to left past the window.
-import arrays
 import ./scenery { Layer, Scenery, Sight, View, window_width }
 
 // How many panels ahead of the window a brush can reach.
@@ -92,7 +91,9 @@ pub fn Scroll.view_at(self, position: Size) -> View {
     }
   }
 
-  arrays.filled_by(column => @sight_at(position, column))
+  var view: View = [none; window_width]
+  for column in 0..window_width { view[column] = @sight_at(position, column) }
+  view
 }
 
 pub fn Scroll.view(self) -> View { @view_at(@position) }
