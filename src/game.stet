@@ -79,8 +79,10 @@ pub fn Game.leaders(self) -> List<Player> {
 }
 
 spec fn Game.is_turn_of(self, seat: Int) -> Bool {
-  not @is_over() and seat == @turns_taken % @players.size
+  @turns_taken < @rounds() * @players.size and seat == @turns_taken % @players.size
 }
+
+spec fn Game.may_act(self, seat: Int) -> Bool { @is_turn_of(seat) and @actions_left > 0 }
 
 fn Game.check_turn(self, seat: Size) {
   if @is_over() { fail MoveRefusal.game_over }
@@ -94,9 +96,11 @@ fn Game.check_action(self, seat: Size) {
 
 // Drafts a tile from the tray onto the scroll.
 pub fn Game.paint(edit self, seat: Size, scenery: Scenery, layer: Layer, ahead: Int) {
-  claim if succeeds {
-    (old self).is_turn_of(seat) and @turns_taken == old @turns_taken
-  }
+  claim succeeds
+    == ((old self).may_act(seat)
+      and (old @tray).has(scenery)
+      and (old @scroll).can_paint(layer, ahead))
+  claim @turns_taken == old @turns_taken
 
   claim if fails { identical(self, old self) }
 
@@ -109,9 +113,8 @@ pub fn Game.paint(edit self, seat: Size, scenery: Scenery, layer: Layer, ahead: 
 
 // Gives up a wish for a new one.
 pub fn Game.swap_wish(edit self, seat: Size, slot: Slot) {
-  claim if succeeds {
-    (old self).is_turn_of(seat) and @turns_taken == old @turns_taken
-  }
+  claim succeeds == (old self).may_act(seat)
+  claim @turns_taken == old @turns_taken
 
   claim if fails { identical(self, old self) }
 
@@ -134,7 +137,8 @@ pub fn Game.crank(edit self, seat: Size, notches: Notches) {
     every index in 0..@players.size {
       before = (old @players)[index]
       @players[index].grants
-        == before.grants + grants_due(before.hand, @scroll.view(), @scroll.position)
+        == before.grants
+          + grants_due(before.hand, @scroll.view_at(@scroll.position), @scroll.position)
     }
   }
 

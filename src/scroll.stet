@@ -54,10 +54,13 @@ pub fn Scroll.panel_ahead(self, layer: Layer, ahead: Int) -> Panel {
   panel_at(layer, @position, window_width - 1 + ahead)
 }
 
+// Every blank panel within reach can be painted.
+pub spec fn Scroll.can_paint(self, layer: Layer, ahead: Int) -> Bool {
+  1 <= ahead <= reach and @tile(@panel_ahead(layer, ahead)) is none
+}
+
 pub fn Scroll.paint(edit self, scenery: Scenery, layer: Layer, ahead: Int) {
-  // Every blank panel within reach can be painted.
-  claim succeeds
-    == (1 <= ahead <= reach and (old self).tile((old self).panel_ahead(layer, ahead)) is none)
+  claim succeeds == (old self).can_paint(layer, ahead)
   claim if succeeds { @tile(@panel_ahead(layer, ahead)) == scenery }
   claim if fails { identical(self, old self) }
 
