@@ -27,6 +27,10 @@ pub type Game {
   pub readonly turns_taken: Size = 0,
   pub readonly actions_left: Size = actions_per_turn,
 } where min_players <= players.size <= max_players
+  // There are enough tiles left for every action that's left, so a refill can't empty the bag.
+  claim @tray.size <= tray_size and @actions_left <= actions_per_turn
+  claim @tray.size + @bag.size
+    >= tray_size + @actions_left + actions_per_turn * (turns_for(@players.size) - @turns_taken - 1)
   // No move winds the scroll backward, or changes a panel that has entered the window.
   claim every method { @scroll.position >= old @scroll.position }
   claim every method {
@@ -35,6 +39,13 @@ pub type Game {
         @scroll.tile(panel) == (old @scroll).tile(panel)
       }
     }
+  }
+  // Only a paint changes a panel, and only a crank winds the scroll or ends the turn.
+  claim every method except [paint] {
+    every panel: Panel { @scroll.tile(panel) == (old @scroll).tile(panel) }
+  }
+  claim every method except [crank] {
+    @scroll.position == old @scroll.position and @turns_taken == old @turns_taken
   }
   // Only a crank scores.
   claim every method { @players.size == old @players.size }
@@ -55,6 +66,11 @@ pub fn Game.new(take players: List<Player>, take bag: List<Scenery>) -> Game {
 // A tray that's full of one tile leaves nothing to choose, so a third copy stays in the bag for as
 // long as there's anything else to draw.
 fn refill(edit tray: List<Scenery>, edit bag: List<Scenery>) {
+  proved require tray.size <= tray_size <= tray.size + bag.size
+  claim never panics
+  claim tray.size == tray_size and (old tray).is_prefix_of(tray)
+  claim tray.size + bag.size == old tray.size + old bag.size
+
   while tray.size < tray_size {
     varied = bag.find_last_where(tile => tray.count(other => other == tile) < 2)
     tray.push(bag.remove(varied else (bag.size - 1)))
@@ -67,6 +83,8 @@ table rounds_for(player_count: Int) -> Int {
   4    => 6
   else => 5
 }
+
+spec fn turns_for(player_count: Int) -> Int { player_count * rounds_for(player_count) }
 
 pub fn Game.rounds(self) -> Int { rounds_for(@players.size) }
 pub fn Game.round(self) -> Int { @turns_taken / @players.size + 1 }
@@ -100,9 +118,21 @@ pub fn Game.paint(edit self, seat: Size, scenery: Scenery, layer: Layer, ahead: 
     == ((old self).may_act(seat)
       and (old @tray).has(scenery)
       and (old @scroll).can_paint(layer, ahead))
-  claim @turns_taken == old @turns_taken
-
   claim if fails { identical(self, old self) }
+
+  // The tile leaves the tray and lands on the panel asked for, at the cost of one action.
+  claim if succeeds {
+    @scroll.has_gained(old @scroll, @scroll.panel_ahead(layer, ahead), scenery)
+  }
+
+  claim if succeeds {
+    every tile: Scenery {
+      @tray.count_of(tile) == (old @tray).count_of(tile) - Int(tile == scenery)
+    }
+  }
+
+  claim if succeeds { @actions_left == old @actions_left - 1 }
+  claim @players == old @players and @bag == old @bag
 
   @check_action(seat)
   index = @tray.find(scenery) else fail MoveRefusal.not_in_tray
@@ -114,9 +144,13 @@ pub fn Game.paint(edit self, seat: Size, scenery: Scenery, layer: Layer, ahead: 
 // Gives up a wish for a new one.
 pub fn Game.swap_wish(edit self, seat: Size, slot: Slot) {
   claim succeeds == (old self).may_act(seat)
-  claim @turns_taken == old @turns_taken
-
   claim if fails { identical(self, old self) }
+
+  // It replaces that one wish, at the cost of one action, and changes nothing else.
+  claim if succeeds { @players[seat].has_redrawn((old @players)[seat], slot) }
+  claim if succeeds { @actions_left == old @actions_left - 1 }
+  claim every other, player in @players { other == seat or player == (old @players)[other] }
+  claim identical(@scroll, old @scroll) and @tray == old @tray and @bag == old @bag
 
   @check_action(seat)
   @players[seat].replace_wish(slot)
@@ -132,6 +166,10 @@ pub fn Game.crank(edit self, seat: Size, notches: Notches) {
     @scroll.position == old @scroll.position + notches and @turns_taken == old @turns_taken + 1
   }
 
+  // The next player gets all of their actions, and a full tray that has kept its tiles.
+  claim if succeeds { @actions_left == actions_per_turn }
+  claim if succeeds { @tray.size == tray_size and (old @tray).is_prefix_of(@tray) }
+
   // Everyone scores just those of their wishes that are in the view where the scroll stops.
   claim if succeeds {
     every index in 0..@players.size {
@@ -139,6 +177,13 @@ pub fn Game.crank(edit self, seat: Size, notches: Notches) {
       @players[index].grants
         == before.grants
           + grants_due(before.hand, @scroll.view_at(@scroll.position), @scroll.position)
+    }
+  }
+
+  // Nobody loses a wish that hasn't come true.
+  claim every index, before in old @players {
+    every slot, wish in before.hand {
+      wish.is_in(@scroll.view_at(@scroll.position)) or @players[index].hand[slot] == wish
     }
   }
 

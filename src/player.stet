@@ -24,8 +24,15 @@ pub fn Player.new(name: Str, deck: [Wish]) -> Player {
 
 pub fn Player.score(self) -> Int { @grants.sum(grant => grant.wish.points) }
 
+// The wish in a slot has gone to the bottom of the pile, and the top one has taken its place.
+pub spec fn Player.has_redrawn(self, before: Player, slot: Slot) -> Bool {
+  [@hand[slot]] + @pile == before.pile + [before.hand[slot]]
+    and every other in 0..hand_size { other == slot or @hand[other] == before.hand[other] }
+}
+
 pub fn Player.replace_wish(edit self, slot: Slot) {
   claim @grants == old @grants
+  claim @has_redrawn(old self, slot)
 
   @pile.push(@hand[slot])
   @hand[slot] = @pile.remove(0)
@@ -34,6 +41,7 @@ pub fn Player.replace_wish(edit self, slot: Slot) {
 // Scores each wish in the hand that's in view. Its replacement has to wait for the next view.
 pub fn Player.grant_wishes(edit self, view: View, position: Size) {
   claim @grants == old @grants + grants_due(old @hand, view, position)
+  claim every slot, wish in old @hand { wish.is_in(view) or @hand[slot] == wish }
 
   hand = @hand
   for slot, wish in hand {

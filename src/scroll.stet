@@ -50,6 +50,8 @@ fn panel_at(layer: Layer, position: Size, column: Size) -> Panel {
 pub fn Scroll.panel_ahead(self, layer: Layer, ahead: Int) -> Panel {
   require 1 <= ahead <= reach
   claim not has_entered(result, @position)
+  claim result.layer == layer
+  claim result.number - @position * layer.speed == window_width - 1 + ahead
 
   panel_at(layer, @position, window_width - 1 + ahead)
 }
@@ -59,9 +61,16 @@ pub spec fn Scroll.can_paint(self, layer: Layer, ahead: Int) -> Bool {
   1 <= ahead <= reach and @tile(@panel_ahead(layer, ahead)) is none
 }
 
+// This is the scroll `before` with one more tile, and no other change.
+pub spec fn Scroll.has_gained(self, before: Scroll, panel: Panel, scenery: Scenery) -> Bool {
+  @position == before.position
+    and @tile(panel) == scenery
+    and every other: Panel { other == panel or @tile(other) == before.tile(other) }
+}
+
 pub fn Scroll.paint(edit self, scenery: Scenery, layer: Layer, ahead: Int) {
   claim succeeds == (old self).can_paint(layer, ahead)
-  claim if succeeds { @tile(@panel_ahead(layer, ahead)) == scenery }
+  claim if succeeds { @has_gained(old self, @panel_ahead(layer, ahead), scenery) }
   claim if fails { identical(self, old self) }
 
   if ahead < 1 { fail PaintRefusal.entered_window }
