@@ -183,7 +183,7 @@ pub fn Game.crank(edit self, seat: Size, notches: Notches) {
   // Nobody loses a wish that hasn't come true.
   claim every index, before in old @players {
     every slot, wish in before.hand {
-      wish.is_in(@scroll.view_at(@scroll.position)) or @players[index].hand[slot] == wish
+      wish.comes_true(@scroll.view_at(@scroll.position)) or @players[index].hand[slot] == wish
     }
   }
 

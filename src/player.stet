@@ -41,7 +41,7 @@ pub fn Player.replace_wish(edit self, slot: Slot) {
 // Scores each wish in the hand that's in view. Its replacement has to wait for the next view.
 pub fn Player.grant_wishes(edit self, view: View, position: Size) {
   claim @grants == old @grants + grants_due(old @hand, view, position)
-  claim every slot, wish in old @hand { wish.is_in(view) or @hand[slot] == wish }
+  claim every slot, wish in old @hand { wish.comes_true(view) or @hand[slot] == wish }
 
   hand = @hand
   for slot, wish in hand {
@@ -55,5 +55,5 @@ pub fn Player.grant_wishes(edit self, view: View, position: Size) {
 }
 
 pub spec fn grants_due(hand: [Wish], view: View, position: Size) -> [Grant] {
-  hand.filter(wish => wish.is_in(view)).map(wish => Grant { wish, position })
+  hand.filter(wish => wish.comes_true(view)).map(wish => Grant { wish, position })
 }

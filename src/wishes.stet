@@ -1,5 +1,5 @@
 // The wish cards. Points go up with how many things a wish names, and how fussy it is about them.
-import ./pattern { Layout, Pattern, Thing, is_visible }
+import ./pattern { Layout, Pattern, Thing, is_wholly_visible }
 import ./scenery { View }
 
 const hill = Thing { scenery: :hill }
@@ -45,10 +45,10 @@ pub table Wish   | title: Str         | points: Int | layout: Layout | things: [
 
 pub fn Wish.pattern(self) -> Pattern { Pattern { layout: @layout, things: @things } }
 
+pub spec fn Wish.comes_true(self, view: View) -> Bool { is_wholly_visible(@layout, @things, view) }
+
 pub fn Wish.is_in(self, view: View) -> Bool {
-  claim if result {
-    every thing in @things { is_visible(thing, view) }
-  }
+  claim result == @comes_true(view)
 
   @pattern().is_in(view)
 }
