@@ -40,6 +40,12 @@ pub type Game {
       }
     }
   }
+  // So every view that the window has been through stays as it was, for the show.
+  claim every method {
+    every position in 0..=old @scroll.position {
+      @scroll.view_at(position) == (old @scroll).view_at(position)
+    }
+  }
   // Only a paint changes a panel, and only a crank winds the scroll or ends the turn.
   claim every method except [paint] {
     every panel: Panel { @scroll.tile(panel) == (old @scroll).tile(panel) }

@@ -234,6 +234,33 @@ test "the show plays by itself after the last turn, and one viewer can stop or r
   })
 }
 
+// The pictures in some text, without their top edges.
+fn windows_in(text: Str) -> List<Text> {
+  text.split_text("=.\n").list()[1..].map(part => "{part.cut_text("='\n").0}")
+}
+
+test "the whole show has the windows that we saw as we played" {
+  with_server(() => {
+    var table = start_game().0, position = 0
+    var seen = Map.of_pairs([(position, windows_in(table)[0])])
+    for turn in 0..20 {
+      (mover, notches) = (["ann", "bo"][turn % 2], [3, 1, 2][turn % 3])
+      tray = (table.cut_text("Tray: ").1 else panic("there's a tray")).lines()[0].split(',').list()
+      _ = send(mover, "paint {tray[0]} far 1\npaint {tray[1]} near 1\n")
+      table = send(mover, "crank {notches}\n")
+      position += notches
+      seen[position] = windows_in(table)[0]
+    }
+
+    wait(3m)
+    for viewer in ["ann", "bo"] {
+      scenes = windows_in(receive(viewer).cut_text("Scene 1 ").1 else panic("the show has begun"))
+      expect scenes.size == position + 1
+      for stop, window in seen { expect scenes[stop] == window }
+    }
+  })
+}
+
 test "the show goes on as people come and go, and ends when a new game starts" {
   with_server(() => {
     play_to_the_end()

@@ -9,6 +9,11 @@ const cell_width = 6
 
 // The whole table, as one player sees it.
 pub fn table_for(game: Game, seat: Size) -> Text {
+  // It begins with the same picture that the show will have for this position.
+  claim result.starts_with(
+    picture.draw(game.scroll.view_at(game.scroll.position), game.scroll.position)
+  )
+
   window = picture.draw(game.scroll.view(), game.scroll.position)
   granted = grants_at(game, game.scroll.position)
   if game.is_over() { return window + granted + outcome(game) }

@@ -11,6 +11,13 @@ pub data Frame { text: Text, time: Duration }
 
 // There's a frame for each position that the scroll has been through, and then one for the credits.
 pub fn frame(game: Game, index: Size) -> Frame? {
+  claim (result is not none) == (index <= game.scroll.position + 1)
+
+  // Each scene ends with the window as it was at that position.
+  claim if index <= game.scroll.position and result is some(scene) {
+    scene.text.ends_with(picture.draw(game.scroll.view_at(index), index))
+  }
+
   scenes = game.scroll.position + 1
   if index > scenes { return none }
   if index == scenes { return Frame { text: credits(game), time: 0s } }
