@@ -102,7 +102,7 @@ pub fn Game.leaders(self) -> List<Player> {
   @players.filter(leader => @players.all(other => other.score() <= leader.score()))
 }
 
-spec fn Game.is_turn_of(self, seat: Int) -> Bool {
+pub spec fn Game.is_turn_of(self, seat: Int) -> Bool {
   @turns_taken < @rounds() * @players.size and seat == @turns_taken % @players.size
 }
 

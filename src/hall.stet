@@ -21,6 +21,7 @@ pub type Hall {
   rooms: Table<Name, Room> = Table(),
   arrivals: Int = 0,
 }
+  claim every method { @arrivals >= old @arrivals }
 
 fn Hall.visit_tables(edit self, edit pass: shared_state.Visitor) {
   @visitors.visit(edit pass)
@@ -32,6 +33,9 @@ pub fn new() -> SharedState<Hall> { shared_state.new(Hall {}, Hall.visit_tables)
 // ## Connections
 
 pub fn Hall.arrive(edit self) -> VisitorId {
+  // No id is given out twice.
+  claim Int(result) == @arrivals and @arrivals > old @arrivals
+
   @arrivals += 1
   id = VisitorId(@arrivals)
   @visitors.put(id, Visitor {})
@@ -39,6 +43,8 @@ pub fn Hall.arrive(edit self) -> VisitorId {
 }
 
 pub fn Hall.depart(edit self, edit tx: Tx, id: VisitorId) {
+  claim before Room.leave(_, leaver) { leaver == id }
+
   if @visitors.at(id).room is some(room) { @deliver(edit tx, @leave(id, room)) }
   @visitors.remove(id)
 }
@@ -67,6 +73,16 @@ pub fn Hall.show_frame(self, id: VisitorId, index: Size) -> Frame? {
 // ## Commands
 
 pub fn Hall.run(edit self, edit tx: Tx, id: VisitorId, command: Command) fails Refusal {
+  // A room is always told the real sender, and what they really asked for.
+  claim before Room.run(_, sender, request) { sender == id and command == :in_room(request) }
+  claim before Room.join(_, sender, _) { sender == id }
+  claim before Room.leave(_, sender) { sender == id }
+
+  // A seat changes hands only for its key.
+  claim before Room.rejoin(room, sender, seat) {
+    sender == id and command is :rejoin(_, key) and room.seat_with_key(key) == seat
+  }
+
   notices: List<Notice> = match command {
     :nothing => []
     :help => [Notice { to: id, text: guide.commands }]

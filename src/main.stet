@@ -6,12 +6,20 @@ import cli
 import net
 import tasks
 import server/listener
-import ./hall { Shared }
+import ./hall { Hall, Shared }
+import ./room { Room }
 import ./talk
 
 data Options is cli.Cli {
   listen: net.Address,  // where players connect
 }
+
+// There's no way into a room that goes round the claims on these functions.
+claim never uses Hall.run except [talk.handle_connection]
+claim never uses Room.run except [Hall.run]
+claim never uses Room.join except [Hall.run]
+claim never uses Room.rejoin except [Hall.run]
+claim never uses Room.leave except [Hall.run, Hall.depart]
 
 // The exit code is 2 for a bad option, and 1 for any other failure.
 fn main() {

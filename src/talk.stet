@@ -30,7 +30,15 @@ fn depart(id: VisitorId) {
   shared_state.change(Shared, (hall, tx) => hall.depart(edit tx, id))
 }
 
+spec fn is_own(id: VisitorId) -> Bool {
+  any hall.Hall.arrive(_) returned own { own == id }
+}
+
 pub fn handle_connection(edit connection: listener.Connection) {
+  // A connection runs commands, and reads mail, only as the visitor that it arrived as.
+  claim before hall.Hall.run(_, _, id, _) { is_own(id) }
+  claim before hall.Hall.take_mail(_, id) { is_own(id) }
+
   visit = Visit { id: shared_state.change(Shared, (hall, _) => hall.arrive()) }
   connection.send(greeting)
   converse(edit connection, visit.id)
