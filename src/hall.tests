@@ -1,6 +1,8 @@
+import random
 import ./fixtures { word_after }
 import ./outbox { max_outbox_size }
 import ./protocol { RoomCommand }
+import ./scenery { Scenery }
 
 type Guest = Int where 0 <= it < 4
 
@@ -8,50 +10,76 @@ type Step =
   | join(is_attic: Bool)
   | rejoin(key_of: Guest)
   | leave
+  | rooms
   | reconnect
   | hurry
+  | watch
   | ask(RoomCommand)
 
+// Four guests in a hall, and what each has read.
+data Party { hall: Hall, ids: List<VisitorId>, rejoins: List<Command>, heard: List<Text> }
+
+fn Party.new() -> Party {
+  var hall = Hall {}
+  ids = List.filled_by(4, _ => hall.arrive())
+  Party { hall, ids, rejoins: List.filled(4, Command.nothing), heard: ["", "", "", ""] }
+}
+
 // Runs a command as a connection would, and returns what its sender is told.
-fn Hall.attempt(edit self, id: VisitorId, command: Command) -> Text {
-  var draft = copy self, tx = Tx.for_test()
-  draft.run(edit tx, id, command) catch _ { return "" }
-  self = draft
-  @take_mail(id).text
+fn Party.attempt(edit self, guest: Guest, command: Command) -> Text {
+  var draft = copy @hall, tx = Tx.for_test()
+  draft.run(edit tx, @ids[guest], command) catch refusal {
+    @heard[guest].add("! {refusal.reason}\n")
+    return refusal.reason
+  }
+
+  @hall = draft
+  @read_mail(guest)
+}
+
+fn Party.read_mail(edit self, guest: Guest) -> Text {
+  mail = @hall.take_mail(@ids[guest])
+  @heard[guest].add("{mail.text}({mail.cue.name})\n")
+  mail.text
+}
+
+fn Party.take_step(edit self, guest: Guest, step: Step) {
+  match step {
+    :join(is_attic) => {
+      room: Name = if is_attic { "attic" } else { "barn" }
+      reply = @attempt(guest, protocol.parse("join {room} p{guest}"))
+
+      // There's no key for a visitor who was refused, or who is being hung up on.
+      if reply.contains("rejoin {room} ") {
+        @rejoins[guest] = :rejoin(room, word_after(reply, "rejoin {room} "))
+      }
+    }
+    :rejoin(owner) => _ = @attempt(guest, @rejoins[owner])
+    :leave => _ = @attempt(guest, :leave)
+    :rooms => _ = @attempt(guest, :rooms)
+    :reconnect => {
+      var tx = Tx.for_test()
+      @hall.depart(edit tx, @ids[guest])
+      @ids[guest] = @hall.arrive()
+    }
+    :hurry => for turn in 0..20 {
+      _ = @attempt(turn % 4, :in_room(:move(:crank(1))))
+      _ = @attempt(guest, :in_room(:skip))
+    }
+    :watch => for index in 0..80 {
+      @heard[guest].add(@hall.show_frame(@ids[guest], index)?.text else break)
+    }
+    :ask(command) => _ = @attempt(guest, :in_room(command))
+  }
 }
 
 test "whatever visitors do, nothing is left once they've all gone" (steps: List<(Guest, Step)>) {
-  var hall = Hall {}, tx = Tx.for_test()
-  var ids = List.filled_by(4, _ => hall.arrive()), rejoins = List.filled(4, Command.nothing)
+  var party = Party(), tx = Tx.for_test()
   opening: List<(Guest, Step)> = [(0, :join(true)), (1, :join(true)), (0, :ask(:start))]
-  for (guest, step) in opening + steps {
-    id = ids[guest]
-    match step {
-      :join(is_attic) => {
-        room: Name = if is_attic { "attic" } else { "barn" }
-        reply = hall.attempt(id, protocol.parse("join {room} p{guest}"))
+  for (guest, step) in opening + steps { party.take_step(guest, step) }
 
-        // There's no key for a visitor who was refused, or who is being hung up on.
-        if reply.contains("rejoin {room} ") {
-          rejoins[guest] = :rejoin(room, word_after(reply, "rejoin {room} "))
-        }
-      }
-      :rejoin(owner) => _ = hall.attempt(id, rejoins[owner])
-      :leave => _ = hall.attempt(id, :leave)
-      :reconnect => {
-        hall.depart(edit tx, id)
-        ids[guest] = hall.arrive()
-      }
-      :hurry => for turn in 0..20 {
-        _ = hall.attempt(ids[turn % 4], :in_room(:move(:crank(1))))
-        _ = hall.attempt(id, :in_room(:skip))
-      }
-      :ask(command) => _ = hall.attempt(id, :in_room(command))
-    }
-  }
-
-  for id in ids { hall.depart(edit tx, id) }
-  expect hall.rooms.is_empty() and hall.visitors.is_empty()
+  for id in party.ids { party.hall.depart(edit tx, id) }
+  expect party.hall.rooms.is_empty() and party.hall.visitors.is_empty()
 }
 
 test "a visitor who falls too far behind is told so, and gets nothing more" {
@@ -65,4 +93,89 @@ test "a visitor who falls too far behind is told so, and gets nothing more" {
 
   expect hall.take_mail(id)
     == Outbox { text: "{backlog}! You fell too far behind.\n", cue: :hang_up }
+}
+
+// ## Private wishes
+
+type Owner = Int where 0 <= it < 3
+
+// Every world gets the same keys and shuffles, apart from the shuffle of the owner's first deck.
+shared type Dealer { owner: Owner, world: u64, draws: u64 = 0, shuffles: Int = 0 }
+
+Dealer is Random {
+  forward below
+
+  fn bytes(edit self, count: Int) -> List<u8> {
+    is_shuffle = count == 8
+    var rng = random.new(if is_shuffle and @shuffles == @owner { @world } else { @draws })
+    @draws += 1
+    @shuffles += Int(is_shuffle)
+    List.filled_by(count, _ => u8(rng.below(256)))
+  }
+}
+
+// Starts a game for guests 0 to 2. Returns what each guest then reads, at the start and each step.
+fn transcript(owner: Owner, world: u64, steps: [(Guest, Step)]) -> List<List<Text>> {
+  with Random = Dealer { owner, world } {
+    var party = Party()
+    for guest in 0..3 { party.take_step(guest, :join(true)) }
+    start: List<(Guest, Step)> = [(0, :ask(:start))]
+    (start + steps).map(((guest, step)) => {
+      party.take_step(guest, step)
+      for reader in 0..4 { _ = party.read_mail(reader) }
+      replace(edit party.heard, ["", "", "", ""])
+    })
+  }
+}
+
+// Takes the same steps in two worlds, and returns how many it compared before the owner scored.
+fn compare_worlds(owner: Owner, steps: [(Guest, Step)]) -> Int {
+  (one, other) = (transcript(owner, 1001, steps), transcript(owner, 1002, steps))
+  expect one[0][owner] != other[0][owner]
+  for index, heard in one {
+    if (heard + other[index]).any(text => text.contains("\n* p{owner} +")) { return index - 1 }
+    for guest in 0..4 {
+      if guest != owner { expect heard[guest] == other[index][guest] }
+    }
+  }
+
+  steps.size
+}
+
+test "nothing that others read depends on my wishes" (owner: Owner, steps: List<(Guest, Step)>) {
+  // Whoever is given my key is me, so only the others lend theirs.
+  _ = compare_worlds(
+    owner,
+    steps.filter(((guest, step)) => guest == owner or step != :rejoin(owner)),
+  )
+}
+
+test "my wishes stay private through every command, on each turn and after the game" {
+  paints = Scenery.all.map(scenery => Step.ask(:move(:paint(scenery, :far, 6))))
+  var steps = List<(Guest, Step)>()
+  for mover in 0..4 {
+    if mover == 3 { steps.append([(0, :hurry), (0, :hurry)]) }
+    for guest in 0..4 {
+      tour: List<Step> = [
+        :ask(:look),
+        :ask(:move(:swap(1))),
+        :ask(:skip),
+        :ask(:show),
+        :watch,
+        :rooms,
+        :leave,
+        :rejoin(guest),
+        :reconnect,
+        :rejoin(guest),
+        :join(true),
+      ]
+      for step in tour + paints { steps.push((guest, step)) }
+    }
+
+    steps.append([(mover, :leave), ((mover + 1) % 3, :ask(:skip)), (mover, :rejoin(mover))])
+  }
+
+  owner = each(0..3)
+  expect compare_worlds(owner, steps) == steps.size
+  expect transcript(owner, 1001, steps).any(heard => heard[0].contains("~ The End ~"))
 }

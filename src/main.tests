@@ -129,6 +129,26 @@ test "both players follow a turn, and only one can play it" {
   })
 }
 
+fn wishes_in(text: Str) -> List<Text> {
+  text.lines().filter(line => line.contains(" points: ")).map(line => "{line}")
+}
+
+test "each player is shown their own wishes, whoever's turn it is" {
+  with_server(() => {
+    (ann, bo) = start_game()
+    (anns, bos) = (wishes_in(ann), wishes_in(bo))
+    expect anns.size == 3 and bos.size == 3 and anns[1..] != bos[1..]
+    expect wishes_in(send("bo", "look\n")) == bos
+    expect wishes_in(send("ann", "crank 1\n")) == anns
+    expect wishes_in(receive("bo")) == bos
+
+    swapped = wishes_in(send("bo", "swap 1\n"))
+    expect swapped[0] != bos[0] and swapped[1..] == bos[1..]
+    expect wishes_in(send("ann", "look\n")) == anns
+    expect wishes_in(send("bo", "look\n")) == swapped
+  })
+}
+
 test "a turn can be skipped only while its player is away" {
   with_server(() => {
     _ = start_game()
