@@ -1,5 +1,5 @@
 // The rules of one game: whose turn it is, what they can draft, and what a crank scores.
-import ./player { Player, Slot, grants_due }
+import ./player { Player, Slot, Standing, grants_due, hand_size }
 import ./scenery { Layer, Scenery }
 import ./scroll { Notches, Panel, Scroll, has_entered }
 
@@ -53,8 +53,11 @@ pub type Game {
   claim every method except [crank] {
     @scroll.position == old @scroll.position and @turns_taken == old @turns_taken
   }
-  // Only a crank scores.
+  // Players keep their seats, and only a crank scores.
   claim every method { @players.size == old @players.size }
+  claim every method {
+    every seat in 0..@players.size { @players[seat].name == (old @players)[seat].name }
+  }
   claim every method except [crank] {
     every seat in 0..@players.size { @players[seat].grants == (old @players)[seat].grants }
   }
@@ -83,6 +86,14 @@ fn refill(edit tray: List<Scenery>, edit bag: List<Scenery>) {
   }
 }
 
+// The tray and the bag as `refill` would leave them. Only claims call this.
+fn refilled(take tray: List<Scenery>, take bag: List<Scenery>) -> (List<Scenery>, List<Scenery>) {
+  proved require tray.size <= tray_size <= tray.size + bag.size
+
+  refill(edit tray, edit bag)
+  (tray, bag)
+}
+
 table rounds_for(player_count: Int) -> Int {
   2    => 10
   3    => 8
@@ -97,9 +108,12 @@ pub fn Game.round(self) -> Int { @turns_taken / @players.size + 1 }
 pub fn Game.is_over(self) -> Bool { @round() > @rounds() }
 pub fn Game.seat_on_turn(self) -> Size { @turns_taken % @players.size }
 
+pub fn Game.standings(self) -> List<Standing> { @players.map(player => player.standing()) }
+
 // The players with the highest score, who share the win.
-pub fn Game.leaders(self) -> List<Player> {
-  @players.filter(leader => @players.all(other => other.score() <= leader.score()))
+pub fn Game.leaders(self) -> List<Standing> {
+  standings = @standings()
+  standings.filter(leader => standings.all(other => other.score() <= leader.score()))
 }
 
 pub spec fn Game.is_turn_of(self, seat: Int) -> Bool {
@@ -107,6 +121,23 @@ pub spec fn Game.is_turn_of(self, seat: Int) -> Bool {
 }
 
 spec fn Game.may_act(self, seat: Int) -> Bool { @is_turn_of(seat) and @actions_left > 0 }
+
+// The two games are the same, apart from one player's hand and pile.
+pub spec fn Game.differs_only_in_wishes(self, other: Game, owner: Size) -> Bool {
+  owner < @players.size
+    and identical(@scroll, other.scroll)
+    and @tray == other.tray
+    and @bag == other.bag
+    and @turns_taken == other.turns_taken
+    and @actions_left == other.actions_left
+    and @players.size == other.players.size
+    and every seat, player in @players {
+      twin = other.players[seat]
+      player.name == twin.name
+        and player.grants == twin.grants
+        and (seat == owner or player == twin)
+    }
+}
 
 fn Game.check_turn(self, seat: Size) {
   if @is_over() { fail MoveRefusal.game_over }
@@ -167,6 +198,10 @@ pub fn Game.swap_wish(edit self, seat: Size, slot: Slot) {
 pub fn Game.crank(edit self, seat: Size, notches: Notches) {
   // The player whose turn it is can always end it, and nobody else can.
   claim succeeds == (old self).is_turn_of(seat)
+  claim if fails why {
+    why == if @is_over() { MoveRefusal.game_over } else { :not_your_turn }
+  }
+
   claim if fails { identical(self, old self) }
   claim if succeeds {
     @scroll.position == old @scroll.position + notches and @turns_taken == old @turns_taken + 1
@@ -192,6 +227,15 @@ pub fn Game.crank(edit self, seat: Size, notches: Notches) {
       wish.comes_true(@scroll.view_at(@scroll.position)) or @players[index].hand[slot] == wish
     }
   }
+
+  // Nobody's wishes have any effect on another player, or on the tiles that are drawn.
+  claim if succeeds {
+    every index, before in old @players {
+      @players[index].cards() == before.cards_after(@scroll.view(), hand_size)
+    }
+  }
+
+  claim if succeeds { (@tray, @bag) == refilled(old @tray, old @bag) }
 
   @check_turn(seat)
   @scroll.crank(notches)

@@ -2,7 +2,7 @@ import ./deal
 import ./fixtures { stacked_game, view_of }
 import ./scenery { View }
 
-fn Game.scores(self) -> List<Int> { @players.map(player => player.score()) }
+fn Game.scores(self) -> List<Int> { @standings().map(player => player.score()) }
 
 test "a crank scores everyone's wishes, and a new wish waits for the next crank" {
   var game = stacked_game([:picnic, :rainbow, :shelter, :picnic], [:picnic])

@@ -9,6 +9,11 @@ pub type Slot = Int where 0 <= it < hand_size
 // A wish that came true, and the scroll's position when it did.
 pub data Grant { wish: Wish, position: Size }
 
+// All that the others may know of a player.
+pub data Standing { name: Text, grants: List<Grant> }
+
+pub fn Standing.score(self) -> Int { @grants.sum(grant => grant.wish.points) }
+
 pub type Player {
   pub readonly name: Text,
   pub readonly hand: [Wish; hand_size],
@@ -22,7 +27,7 @@ pub fn Player.new(name: Str, deck: [Wish]) -> Player {
   Player { name, hand: [deck[0], deck[1], deck[2]], pile: deck[hand_size..] }
 }
 
-pub fn Player.score(self) -> Int { @grants.sum(grant => grant.wish.points) }
+pub fn Player.standing(self) -> Standing { Standing { name: @name, grants: @grants } }
 
 // The wish in a slot has gone to the bottom of the pile, and the top one has taken its place.
 pub spec fn Player.has_redrawn(self, before: Player, slot: Slot) -> Bool {
@@ -42,10 +47,12 @@ pub fn Player.replace_wish(edit self, slot: Slot) {
 pub fn Player.grant_wishes(edit self, view: View, position: Size) {
   claim @grants == old @grants + grants_due(old @hand, view, position)
   claim every slot, wish in old @hand { wish.comes_true(view) or @hand[slot] == wish }
+  claim @cards() == (old self).cards_after(view, hand_size)
 
   hand = @hand
   for slot, wish in hand {
     invariant @grants == old @grants + grants_due(hand[..slot], view, position)
+    invariant @cards() == (old self).cards_after(view, slot)
 
     if wish.is_in(view) {
       @grants.push(Grant { wish, position })
@@ -56,4 +63,18 @@ pub fn Player.grant_wishes(edit self, view: View, position: Size) {
 
 pub spec fn grants_due(hand: [Wish], view: View, position: Size) -> [Grant] {
   hand.filter(wish => wish.comes_true(view)).map(wish => Grant { wish, position })
+}
+
+// The hand and the pile.
+pub spec fn Player.cards(self) -> ([Wish], [Wish]) { (@hand, @pile) }
+
+// The cards once each wish that comes true, among the first `count` in the hand, has been replaced.
+pub spec fn Player.cards_after(self, view: View, count: Int) -> ([Wish], [Wish]) {
+  claim result.0.size == hand_size
+
+  wish = @hand.get(count - 1) else return @cards()
+  (hand, pile) = @cards_after(view, count - 1)
+  if not wish.comes_true(view) { return (hand, pile) }
+  cycled = pile + [wish]
+  (hand.with_item_at(count - 1, cycled[0]), cycled[1..])
 }

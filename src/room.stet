@@ -1,4 +1,6 @@
 // One room: who sits in it, and what each of them is told when something happens there.
+part privacy, proofs/privacy
+
 import codec
 import sha256
 import ./deal
@@ -23,10 +25,10 @@ pub type Room {
     @seats.size == game.players.size
       and every index, seat in @seats { seat.name == game.players[index].name }
   }
-  // A game that's over is put away, or it would block the next one.
-  claim if @game is some(game) { not game.is_over() }
+  // A game is put away for the show as soon as it's over, and there's no show during a game.
+  claim if @game is some(game) { not game.is_over() and @last_game is none }
   // Coming and going never changes a game or its show.
-  claim every method except [run, start, play, skip, end_turn] {
+  claim every method except [run, start, play, skip] {
     identical(@game, old @game) and identical(@last_game, old @last_game)
   }
 
@@ -117,30 +119,31 @@ pub fn Room.run(edit self, visitor: VisitorId, command: RoomCommand) -> List<Not
     visitor == me or identical(self, old self)
   }
 
-  // A move is played for its sender's own seat, just as they gave it, if the game accepts it.
-  claim if command is :move(move) {
+  // A move or a skip is played and announced just when the sender may ask for it and the game takes
+  // it.
+  claim if command is :move(_) | :skip {
     if old @game is some(before)
-        and (old self).visitors().find(visitor) is some(own)
-        and after_move(before, own, move) is some(after) {
-      succeeds and @has_reached(after)
+        and (old self).play_for(visitor, command) is some(play)
+        and after_play(before, play) is some(after) {
+      succeeds and @has_reached(after) and result == announce(old @seats, after, play)
     } else {
       fails
     }
   }
 
-  // A turn can be skipped just when its player is away, and that only cranks one notch.
+  // A player who is away can't hold up the game.
   claim if command is :skip {
-    if old @game is some(before) and (old @seats)[before.seat_on_turn()].visitor is none {
-      succeeds
-        and after_move(before, before.seat_on_turn(), :crank(1)) is some(after)
-        and @has_reached(after)
-    } else {
-      fails
-    }
+    succeeds == (old @game is some(before) and (old @seats)[before.seat_on_turn()].visitor is none)
   }
 
-  // No command unseats anyone, or starts a game over one that's being played.
-  claim every held in old @seats { held.visitor is none or @seats.has(held) }
+  // No command unseats anyone who is here, or starts a game over one that's being played.
+  claim @seats
+    == if old @game is not none and @game is none {
+      (old @seats).filter(held => held.visitor is not none)
+    } else {
+      old @seats
+    }
+
   claim if command is :start {
     succeeds == (old @game is none and @seats.size >= min_players)
   }
@@ -151,18 +154,34 @@ pub fn Room.run(edit self, visitor: VisitorId, command: RoomCommand) -> List<Not
     :look => [Notice { to: visitor, text: @look(seat) }]
     :skip => @skip(seat)
     :show => [@replay(visitor)]
-    :move(move) => @play(seat, move)
+    :move(move) => @play(Play { mover: seat, move })
   }
 }
 
-// The game as a move would leave it, or none if it refuses the move. Only claims call this.
-fn after_move(game: Game, seat: Size, move: Move) -> Game? {
+// A visitor may make any move for their own seat, or crank one notch for a player who is away.
+spec fn Room.play_for(self, visitor: VisitorId, command: RoomCommand) -> Play? {
+  own = try @visitors().find(visitor)
+  on_turn = (try @game).seat_on_turn()
+  match command {
+    :move(move) => Play { mover: own, move }
+    :skip if @seats[on_turn].visitor is none => Play {
+      mover: on_turn,
+      move: :crank(1),
+      skipper: own,
+    }
+    else => none
+  }
+}
+
+// The game as a play would leave it, or none if it's refused. Only claims call this, and it's kept
+// apart from `make_move` so that they check that too.
+fn after_play(game: Game, play: Play) -> Game? {
   var after = copy game
   {
-    match move {
-      :paint(scenery, layer, ahead) => after.paint(seat, scenery, layer, ahead)
-      :swap(slot) => after.swap_wish(seat, slot)
-      :crank(notches) => after.crank(seat, notches)
+    match play.move {
+      :paint(scenery, layer, ahead) => after.paint(play.mover, scenery, layer, ahead)
+      :swap(slot) => after.swap_wish(play.mover, slot)
+      :crank(notches) => after.crank(play.mover, notches)
     }
   } catch _ {
     return none
@@ -193,30 +212,30 @@ fn Room.start(edit self, starter: Size) -> List<Notice> {
 
 fn Room.look(self, seat: Size) -> Text {
   game = @game else return @roll_call()
-  next = @seats[game.seat_on_turn()]
-  reminder = if next.visitor is none { away_notice(next.name) } else { "" }
-  screen.table_for(game, seat) + screen.prompt(game, seat) + reminder
+  table_and_prompt(@seats, game, seat)
 }
 
-fn Room.play(edit self, mover: Size, move: Move) -> List<Notice> {
-  name = @seats[mover].name
+fn table_and_prompt(seats: [Seat], game: Game, reader: Size) -> Text {
+  next = seats[game.seat_on_turn()]
+  reminder = if next.visitor is none { away_notice(next.name) } else { "" }
+  screen.table_for(game, reader) + screen.prompt(game, reader) + reminder
+}
+
+// A move for the `mover` seat. `skipper` is the seat that made it for them, if they're away.
+data Play { mover: Size, move: Move, skipper: Size? = none }
+
+fn Room.play(edit self, play: Play) -> List<Notice> {
+  claim if old @game is some(before) and fails refusal { refusal_of(before, play) == refusal }
+
   edit game = @game else fail no_game
-  (news, aside) = match move {
-    :paint(scenery, layer, ahead) => {
-      make_move(edit game, mover, move)
-      ("{name} paints {scenery.name} on {layer.name} {ahead}.\n", screen.workbench(game))
-    }
-    :swap(_) => {
-      make_move(edit game, mover, move)
-      ("{name} swaps a wish.\n", screen.hand(game.players[mover]))
-    }
-    :crank(notches) => {
-      return @end_turn(mover, notches, "{name} cranks {notches.with_noun("notch", "notches")}.")
-    }
+  make_move(edit game, play.mover, play.move)
+  notices = announce(@seats, game, play)
+  if game.is_over() {
+    @last_game = @game.take()
+    @seats.retain(seat => seat.visitor is not none)
   }
 
-  prompt = screen.prompt(game, mover)
-  tell_each(@seats, seat => if seat == mover { news + aside + prompt } else { news })
+  notices
 }
 
 fn Room.skip(edit self, skipper: Size) -> List<Notice> {
@@ -227,19 +246,34 @@ fn Room.skip(edit self, skipper: Size) -> List<Notice> {
     fail Refusal { reason: "It's {name}'s turn, and they're still here." }
   }
 
-  @end_turn(seat, 1, "{@seats[skipper].name} cranks 1 notch for {name}.")
+  @play(Play { mover: seat, move: :crank(1), skipper })
 }
 
-// Cranks for a seat, and shows everyone where the scroll has stopped.
-fn Room.end_turn(edit self, mover: Size, notches: Notches, news: Str) -> List<Notice> {
-  edit game = @game else fail no_game
-  make_move(edit game, mover, :crank(notches))
-  if not game.is_over() { return tell_each(@seats, seat => "\n{news}\n{@look(seat)}") }
+// Tells everyone of a move that has been made, and cues the show if it was the last.
+fn announce(seats: [Seat], game: Game, play: Play) -> List<Notice> {
+  notices = tell_each(seats, reader => report(seats, game, play, reader))
+  if game.is_over() { notices.map(notice => Notice { ..notice, cue: :play_show }) } else { notices }
+}
 
-  notices = tell_each(@seats, seat => "\n{news}\n{screen.table_for(game, seat)}{show.overture}")
-  @last_game = @game.take()
-  @seats.retain(seat => seat.visitor is not none)
-  notices.map(notice => Notice { ..notice, cue: :play_show })
+fn report(seats: [Seat], game: Game, play: Play, reader: Size) -> Text {
+  line = news(seats, play)
+  match play.move {
+    :crank(_) if game.is_over() => "\n{line}{screen.table_for(game, reader)}{show.overture}"
+    :crank(_) => "\n{line}{table_and_prompt(seats, game, reader)}"
+    _ if reader != play.mover => line
+    :paint(_, _, _) => line + screen.workbench(game) + screen.prompt(game, reader)
+    :swap(_) => line + screen.hand(game.players[reader]) + screen.prompt(game, reader)
+  }
+}
+
+fn news(seats: [Seat], play: Play) -> Text {
+  name = seats[play.mover].name
+  if play.skipper is some(skipper) { return "{seats[skipper].name} cranks 1 notch for {name}.\n" }
+  match play.move {
+    :paint(scenery, layer, ahead) => "{name} paints {scenery.name} on {layer.name} {ahead}.\n"
+    :swap(_) => "{name} swaps a wish.\n"
+    :crank(notches) => "{name} cranks {notches.with_noun("notch", "notches")}.\n"
+  }
 }
 
 fn Room.replay(self, visitor: VisitorId) -> Notice {
@@ -256,10 +290,32 @@ pub fn Room.show_frame(self, index: Size) -> Frame? {
   show.frame(try @last_game, index)
 }
 
+// The indexes of the seats whose players are here.
+spec fn taken(seats: [Seat]) -> [Int] {
+  claim every index in result { 0 <= index < seats.size }
+
+  last = seats.last() else return []
+  taken(seats[..seats.size - 1]) + if last.visitor is none { [] } else { [seats.size - 1] }
+}
+
+spec fn is_for(notice: Notice, seat: Seat) -> Bool {
+  seat.visitor == notice.to and notice.cue is :carry_on
+}
+
 // Words a notice for each player who is here.
 fn tell_each(seats: [Seat], text_for: fn(Size) -> Text) -> List<Notice> {
+  claim result.size == taken(seats).size
+  claim every at, seat in taken(seats) {
+    is_for(result[at], seats[seat]) and result[at].text == text_for(seat)
+  }
+
   var notices = List<Notice>()
   for index, seat in seats {
+    invariant notices.size == taken(seats[..index]).size
+    invariant every at, told in taken(seats[..index]) {
+      is_for(notices[at], seats[told]) and notices[at].text == text_for(told)
+    }
+
     if seat.visitor is some(to) { notices.push(Notice { to, text: text_for(index) }) }
   }
 

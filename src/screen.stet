@@ -1,7 +1,7 @@
 // What a player reads during a game.
 import ./game { Game }
 import ./picture
-import ./player { Player }
+import ./player { Player, Standing }
 import ./scenery { Layer, Sight, window_width }
 import ./scroll { Scroll, reach }
 
@@ -15,7 +15,7 @@ pub fn table_for(game: Game, seat: Size) -> Text {
   )
 
   window = picture.draw(game.scroll.view(), game.scroll.position)
-  granted = grants_at(game, game.scroll.position)
+  granted = grants_at(game.standings(), game.scroll.position)
   if game.is_over() { return window + granted + outcome(game) }
   window + granted + scores(game) + "\n" + workbench(game) + hand(game.players[seat])
 }
@@ -63,9 +63,9 @@ pub fn hand(player: Player) -> Text {
 }
 
 // The wishes that came true when the scroll stopped at a position.
-pub fn grants_at(game: Game, position: Size) -> Text {
+pub fn grants_at(standings: [Standing], position: Size) -> Text {
   var text = ""
-  for player in game.players {
+  for player in standings {
     for grant in player.grants.filter(each => each.position == position) {
       wish = grant.wish
       text.add("* {player.name} +{wish.points} {wish.title}: {wish.pattern().describe()}\n")
@@ -76,7 +76,7 @@ pub fn grants_at(game: Game, position: Size) -> Text {
 }
 
 fn scores(game: Game) -> Text {
-  "Scores: {game.players.map(player => "{player.name} {player.score()}").join(", ")}\n"
+  "Scores: {game.standings().map(player => "{player.name} {player.score()}").join(", ")}\n"
 }
 
 pub fn outcome(game: Game) -> Text {
@@ -96,4 +96,16 @@ pub fn prompt(game: Game, seat: Size) -> Text {
   } else {
     "{round} Your turn: paint or swap ({game.actions_left} left), then crank 1, 2 or 3.\n"
   }
+}
+
+// The table doesn't depend on a rival's wishes.
+pub proof fn table_hides_wishes(one: Game, other: Game, owner: Size, seat: Size) {
+  require one.differs_only_in_wishes(other, owner), seat != owner, seat < one.players.size
+  claim table_for(one, seat) == table_for(other, seat)
+
+  prove one.standings() == other.standings()
+  prove scores(one) == scores(other)
+  prove one.leaders() == other.leaders()
+  prove outcome(one) == outcome(other)
+  prove workbench(one) == workbench(other)
 }

@@ -23,7 +23,7 @@ pub fn frame(game: Game, index: Size) -> Frame? {
   if index == scenes { return Frame { text: credits(game), time: 0s } }
 
   window = picture.draw(game.scroll.view_at(index), index)
-  granted = screen.grants_at(game, index)
+  granted = screen.grants_at(game.standings(), index)
 
   // The captions go first, so that each picture lands at the same place on a scrolling terminal.
   Frame {
@@ -34,4 +34,14 @@ pub fn frame(game: Game, index: Size) -> Frame? {
 
 fn credits(game: Game) -> Text {
   "\n~ The End ~\n{screen.outcome(game)}Type show to watch it again, or start for a new game.\n"
+}
+
+// The show doesn't give away a wish that never came true.
+pub proof fn show_hides_wishes(one: Game, other: Game, owner: Size, index: Size) {
+  require one.differs_only_in_wishes(other, owner)
+  claim frame(one, index) == frame(other, index)
+
+  prove one.standings() == other.standings()
+  prove one.leaders() == other.leaders()
+  prove screen.outcome(one) == screen.outcome(other)
 }

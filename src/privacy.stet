@@ -1,0 +1,113 @@
+// Proves that what a room tells the others doesn't depend on one player's wishes. Each function
+// does the same thing in two rooms that differ only in the hand and pile of the `owner` seat.
+// Nothing calls them. If Room gets a new way to speak, add a function for it here.
+part of room
+
+// Both rooms are in the middle of the same game, apart from the owner's wishes.
+spec fn Room.differs_only_in_wishes(self, other: Room, owner: Size) -> Bool {
+  @name == other.name
+    and @seats == other.seats
+    and @game is some(game)
+    and other.game is some(twin)
+    and game.differs_only_in_wishes(twin, owner)
+}
+
+type Outcome = told(List<Notice>) | refused(Refusal)
+
+fn attempt(edit room: Room, visitor: VisitorId, command: RoomCommand) -> Outcome {
+  :told(room.run(visitor, command) catch refusal { return :refused(refusal) })
+}
+
+// Whoever sends a command, it's refused in both rooms in the same words, or in neither.
+pub fn refusal_hides_wishes(
+  edit one: Room,
+  edit other: Room,
+  owner: Size,
+  visitor: VisitorId,
+  command: RoomCommand,
+) -> Bool fails nothing {
+  proved require one.differs_only_in_wishes(other, owner)
+  claim result
+
+  proof refused_play_hides_wishes(one, other, owner, visitor, command)
+  first = attempt(edit one, visitor, command)
+  second = attempt(edit other, visitor, command)
+  are_alike = (first is :told(_) and second is :told(_)) or first == second
+  prove are_alike by { cases command }
+  are_alike
+}
+
+// The same people are told the same things, apart from the words that the owner reads.
+spec fn read_alike(notices: [Notice], twins: [Notice], owner: VisitorId?) -> Bool {
+  notices.size == twins.size and every index, notice in notices {
+    twin = twins[index]
+    notice.to == twin.to
+      and notice.cue == twin.cue
+      and (owner == notice.to or notice.text == twin.text)
+  }
+}
+
+// Unless a command makes different wishes of the owner's come true, the others read the same in
+// both rooms. The games then still differ only in those wishes, so that goes for the next command
+// too, and for the show.
+pub fn reply_hides_wishes(
+  edit one: Room,
+  edit other: Room,
+  owner: Size,
+  visitor: VisitorId,
+  command: RoomCommand,
+) -> ProofOnly<Bool> fails nothing {
+  proved require one.differs_only_in_wishes(other, owner)
+  claim result by { cases command }
+
+  proof command_hides_wishes(one, other, owner, visitor, command)
+  owners_visitor = one.seats[owner].visitor
+  notices = one.run(visitor, command) catch _ { return proof_only(true) }
+  twins = other.run(visitor, command) catch _ { return proof_only(true) }
+  proof_only(
+    (one.game else one.last_game) is some(game)
+      and (other.game else other.last_game) is some(twin)
+      and (game.players[owner].grants != twin.players[owner].grants
+        or (read_alike(notices, twins, owners_visitor)
+          and game.differs_only_in_wishes(twin, owner)
+          and one.seats == other.seats
+          and one.name == other.name))
+  )
+}
+
+// Whoever rejoins in the owner's seat has the owner's key, so they may see that hand.
+pub fn rejoin_hides_wishes(
+  edit one: Room,
+  edit other: Room,
+  owner: Size,
+  visitor: VisitorId,
+  seat: Size,
+) -> ProofOnly<Bool> fails nothing {
+  proved require one.differs_only_in_wishes(other, owner)
+  claim result
+
+  notices = one.rejoin(visitor, seat)
+  twins = other.rejoin(visitor, seat)
+  proof {
+    if seat != owner { look_hides_wishes(one, other, owner, seat) }
+  }
+
+  proof_only(
+    read_alike(notices, twins, one.seats[owner].visitor)
+      and one.differs_only_in_wishes(other, owner)
+  )
+}
+
+pub fn leave_hides_wishes(
+  edit one: Room,
+  edit other: Room,
+  owner: Size,
+  visitor: VisitorId,
+) -> ProofOnly<Bool> fails nothing {
+  proved require one.differs_only_in_wishes(other, owner)
+  claim result
+
+  notices = one.leave(visitor)
+  twins = other.leave(visitor)
+  proof_only(notices == twins and one.differs_only_in_wishes(other, owner))
+}

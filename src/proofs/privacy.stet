@@ -1,0 +1,115 @@
+// Lemmas for privacy.stet.
+part of room
+
+proof fn command_hides_wishes(
+  one: Room,
+  other: Room,
+  owner: Size,
+  visitor: VisitorId,
+  command: RoomCommand,
+) {
+  require one.differs_only_in_wishes(other, owner)
+  claim if one.visitors().find(visitor) is some(seat) and seat != owner {
+    one.look(seat) == other.look(seat)
+  }
+
+  claim if one.game is some(game)
+      and other.game is some(twin)
+      and one.play_for(visitor, command) is some(play)
+      and after_play(game, play) is some(next)
+      and after_play(twin, play) is some(next_twin)
+      and next.players[owner].grants == next_twin.players[owner].grants {
+    next.differs_only_in_wishes(next_twin, owner)
+      and if announce(one.seats, next, play) returns notices
+          and announce(one.seats, next_twin, play) returns twins {
+            read_alike(notices, twins, one.seats[owner].visitor)
+          }
+  }
+
+  if one.visitors().find(visitor) is some(seat) and seat != owner {
+    look_hides_wishes(one, other, owner, seat)
+  }
+
+  if one.game is some(game)
+      and other.game is some(twin)
+      and one.play_for(visitor, command) is some(play) {
+    play_hides_wishes(game, twin, owner, play)
+    if after_play(game, play) is some(next)
+        and after_play(twin, play) is some(next_twin)
+        and next.differs_only_in_wishes(next_twin, owner) {
+      announcement_hides_wishes(one.seats, next, next_twin, owner, play)
+    }
+  }
+}
+
+proof fn look_hides_wishes(one: Room, other: Room, owner: Size, seat: Size) {
+  require one.differs_only_in_wishes(other, owner), seat != owner, seat < one.seats.size
+  claim one.look(seat) == other.look(seat)
+
+  if one.game is some(game) and other.game is some(twin) {
+    screen.table_hides_wishes(game, twin, owner, seat)
+  }
+}
+
+proof fn play_hides_wishes(one: Game, other: Game, owner: Size, play: Play) {
+  require one.differs_only_in_wishes(other, owner)
+  claim if after_play(one, play) is some(game) and after_play(other, play) is some(twin) {
+    game.players[owner].grants != twin.players[owner].grants
+      or game.differs_only_in_wishes(twin, owner)
+  }
+
+  if after_play(one, play) is some(game) and after_play(other, play) is some(twin) {
+    prove identical(game.scroll, twin.scroll) by { cases play.move }
+    prove game.tray == twin.tray by { cases play.move }
+    prove every seat, player in game.players { player.name == twin.players[seat].name }
+    prove game.scroll.view() == twin.scroll.view()
+    prove every seat in 0..game.players.size {
+      if seat != owner { game.players[seat] == twin.players[seat] }
+    } by {
+      prove identical(one.players[seat], other.players[seat])
+      if play.move is :crank(_) {
+        prove game.players[seat].cards() == twin.players[seat].cards()
+      }
+    }
+  }
+}
+
+proof fn announcement_hides_wishes(seats: [Seat], one: Game, other: Game, owner: Size, play: Play) {
+  require one.differs_only_in_wishes(other, owner), seats.size == one.players.size
+  claim if announce(seats, one, play) returns notices
+      and announce(seats, other, play) returns twins {
+    read_alike(notices, twins, seats[owner].visitor)
+  }
+
+  prove screen.workbench(one) == screen.workbench(other)
+  prove every reader in 0..seats.size {
+    if reader != owner {
+      report(seats, one, play, reader) == report(seats, other, play, reader)
+    }
+  } by {
+    screen.table_hides_wishes(one, other, owner, reader)
+  }
+}
+
+fn refusal_of(game: Game, play: Play) -> Refusal? {
+  var after = copy game
+  make_move(edit after, play.mover, play.move) catch refusal { return refusal }
+  none
+}
+
+proof fn refused_play_hides_wishes(
+  one: Room,
+  other: Room,
+  owner: Size,
+  visitor: VisitorId,
+  command: RoomCommand,
+) {
+  require one.differs_only_in_wishes(other, owner)
+  claim if one.game is some(game)
+      and other.game is some(twin)
+      and one.play_for(visitor, command) is some(play) {
+    if refusal_of(game, play) is some(first) and refusal_of(twin, play) is some(second) {
+      first == second
+    }
+  }
+}
