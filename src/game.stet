@@ -1,7 +1,7 @@
 // The rules of one game: whose turn it is, what they can draft, and what a crank scores.
 import ./player { Player, Slot, Standing, grants_due, hand_size }
 import ./scenery { Layer, Scenery }
-import ./scroll { Notches, Panel, Scroll, has_entered }
+import ./scroll { Notches, Panel, Scroll, has_entered, max_notches }
 
 pub const min_players = 2
 pub const max_players = 5
@@ -31,6 +31,7 @@ pub type Game {
   claim @tray.size <= tray_size and @actions_left <= actions_per_turn
   claim @tray.size + @bag.size
     >= tray_size + @actions_left + actions_per_turn * (turns_for(@players.size) - @turns_taken - 1)
+  claim @turns_taken <= turns_for(@players.size) and @scroll.position <= max_notches * @turns_taken
   // No move winds the scroll backward, or changes a panel that has entered the window.
   claim every method { @scroll.position >= old @scroll.position }
   claim every method {
@@ -198,6 +199,8 @@ pub fn Game.swap_wish(edit self, seat: Size, slot: Slot) {
 pub fn Game.crank(edit self, seat: Size, notches: Notches) {
   // The player whose turn it is can always end it, and nobody else can.
   claim succeeds == (old self).is_turn_of(seat)
+  claim never panics
+  claim terminates
   claim if fails why {
     why == if @is_over() { MoveRefusal.game_over } else { :not_your_turn }
   }

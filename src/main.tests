@@ -171,6 +171,17 @@ test "a player who goes silent is away after half an hour" {
   })
 }
 
+test "neither news from the room nor half a line keeps a silent player at the table" {
+  with_server(() => {
+    _ = start_game()
+    _ = send("bo", each("", "cra"))
+    wait(20m)
+    _ = send("ann", "crank 1\n")
+    wait(11m)
+    expect send("ann", "skip\n").contains("ann cranks 1 notch for bo.")
+  })
+}
+
 test "a player who stops reading holds up nobody, and is soon away" {
   with_server(() => {
     _ = start_game()
@@ -178,6 +189,25 @@ test "a player who stops reading holds up nobody, and is soon away" {
     expect send("ann", "crank 1\n").ends_with("It's bo's turn.\n")
     wait(2m)
     expect receive("ann").starts_with("bo is away.")
+  })
+}
+
+test "a player who is cut off for a long line is away" {
+  with_server(() => {
+    _ = start_game()
+    expect send("ann", "{" ".repeat(252)}look\n").contains("Your turn")
+    expect send("ann", "{" ".repeat(253)}look\n") == "! That line is too long.\n"
+    expect receive("bo").starts_with("ann is away.")
+  })
+}
+
+test "one player can finish a game that the other has left, and then start another" {
+  with_server(() => {
+    _ = start_game()
+    close("bo")
+    _ = receive("ann")
+    expect send("ann", "crank 1\nskip\n".repeat(10)).ends_with("Press Enter to stop it.\n")
+    expect send("cy", "join attic cy\nstart\n").contains("Scores: ann 0, cy 0\n")
   })
 }
 
@@ -224,6 +254,21 @@ test "when several use one key at once, the turn is played once and one keeps th
 
     expect replies.count(reply => reply.ends_with("! You've rejoined from elsewhere.\n")) == 2
     expect receive("bo").count("ann cranks") == 1
+  })
+}
+
+test "when a player comes back just as they're skipped, their turn is played once" {
+  with_server(() => {
+    rejoin = start_game_with_key()
+    close("ann")
+    _ = receive("ann")
+    lines: List<(Text, Text)> = [("ann", "{rejoin}crank 3\n"), ("bo", "skip\n")]
+    replies = simulate(only: [], () => tasks.map(lines, ((name, line)) => send(name, line)))
+
+    heard = replies[1] + receive("bo")
+    expect heard.count(" cranks ") == 1
+    expect not (heard.cut_text("ann is back.").1 else panic("ann rejoins")).contains("for ann")
+    expect send("ann", "look\n").ends_with("Round 1 of 10. It's bo's turn.\n")
   })
 }
 

@@ -13,6 +13,17 @@ pub data Notice { to: VisitorId, text: Text, cue: Cue = :carry_on }
 pub data Outbox { text: Text = "", cue: Cue = :carry_on }
 
 pub fn Outbox.add(edit self, notice: Notice) {
+  // A notice is kept whole and in order, or else the visitor is hung up on.
+  claim if old @cue is not :hang_up and old @text.size + notice.text.size <= max_outbox_size {
+    @text == old @text + notice.text
+      and @cue == if notice.cue is :carry_on { old @cue } else { notice.cue }
+  } else {
+    @cue is :hang_up
+  }
+
+  // So the outbox of one who has stopped reading stops growing.
+  claim if old @cue is :hang_up { self == old self }
+
   if @cue is :hang_up { return }
   if @text.size + notice.text.size > max_outbox_size {
     @text.add("! You fell too far behind.\n")

@@ -47,6 +47,24 @@ spec fn read_alike(notices: [Notice], twins: [Notice], owner: VisitorId?) -> Boo
   }
 }
 
+spec fn Room.latest_game(self) -> Game? { @game else @last_game }
+
+spec fn Room.has_scored_otherwise(self, other: Room, owner: Size) -> Bool {
+  @latest_game() is some(game)
+    and other.latest_game() is some(twin)
+    and owner < min(game.players.size, twin.players.size)
+    and game.players[owner].grants != twin.players[owner].grants
+}
+
+// Like `differs_only_in_wishes`, but the games may have ended.
+spec fn Room.is_still_twin_of(self, other: Room, owner: Size) -> Bool {
+  @name == other.name
+    and @seats == other.seats
+    and @latest_game() is some(game)
+    and other.latest_game() is some(twin)
+    and game.differs_only_in_wishes(twin, owner)
+}
+
 // Unless a command makes different wishes of the owner's come true, the others read the same in
 // both rooms. The games then still differ only in those wishes, so that goes for the next command
 // too, and for the show.
@@ -58,20 +76,22 @@ pub fn reply_hides_wishes(
   command: RoomCommand,
 ) -> ProofOnly<Bool> fails nothing {
   proved require one.differs_only_in_wishes(other, owner)
-  claim result by { cases command }
+  claim result
 
-  proof command_hides_wishes(one, other, owner, visitor, command)
   owners_visitor = one.seats[owner].visitor
   notices = one.run(visitor, command) catch _ { return proof_only(true) }
   twins = other.run(visitor, command) catch _ { return proof_only(true) }
+  proof {
+    if command is :move(_) | :skip {
+      command_hides_wishes(old one, old other, one, other, owner, visitor, command, notices, twins)
+    } else if one.visitors().find(visitor) is some(seat) and seat != owner {
+      look_hides_wishes(one, other, owner, seat)
+    }
+  }
+
   proof_only(
-    (one.game else one.last_game) is some(game)
-      and (other.game else other.last_game) is some(twin)
-      and (game.players[owner].grants != twin.players[owner].grants
-        or (read_alike(notices, twins, owners_visitor)
-          and game.differs_only_in_wishes(twin, owner)
-          and one.seats == other.seats
-          and one.name == other.name))
+    one.has_scored_otherwise(other, owner)
+      or (read_alike(notices, twins, owners_visitor) and one.is_still_twin_of(other, owner))
   )
 }
 

@@ -27,6 +27,7 @@ pub type Room {
   }
   // A game is put away for the show as soon as it's over, and there's no show during a game.
   claim if @game is some(game) { not game.is_over() and @last_game is none }
+  claim every method { @name == old @name }
   // Coming and going never changes a game or its show.
   claim every method except [run, start, play, skip] {
     identical(@game, old @game) and identical(@last_game, old @last_game)
@@ -122,13 +123,14 @@ pub fn Room.run(edit self, visitor: VisitorId, command: RoomCommand) -> List<Not
   // A move or a skip is played and announced just when the sender may ask for it and the game takes
   // it.
   claim if command is :move(_) | :skip {
-    if old @game is some(before)
+    succeeds
+      == (old @game is some(before)
         and (old self).play_for(visitor, command) is some(play)
-        and after_play(before, play) is some(after) {
-      succeeds and @has_reached(after) and result == announce(old @seats, after, play)
-    } else {
-      fails
-    }
+        and after_play(before, play) is not none)
+  }
+
+  claim if succeeds and command is :move(_) | :skip {
+    @has_played(old self, visitor, command, result)
   }
 
   // A player who is away can't hold up the game.
@@ -136,16 +138,9 @@ pub fn Room.run(edit self, visitor: VisitorId, command: RoomCommand) -> List<Not
     succeeds == (old @game is some(before) and (old @seats)[before.seat_on_turn()].visitor is none)
   }
 
-  // No command unseats anyone who is here, or starts a game over one that's being played.
-  claim @seats
-    == if old @game is not none and @game is none {
-      (old @seats).filter(held => held.visitor is not none)
-    } else {
-      old @seats
-    }
-
+  // No game is started over one that's being played.
   claim if command is :start {
-    succeeds == (old @game is none and @seats.size >= min_players)
+    succeeds == (old @game is none and @seats.size >= min_players) and @seats == old @seats
   }
 
   seat = @seat_of(visitor)
@@ -190,13 +185,29 @@ fn after_play(game: Game, play: Play) -> Game? {
   after
 }
 
-// This is the game that's being played, or if it's over, the one that's kept for the show.
-spec fn Room.has_reached(self, game: Game) -> Bool {
-  if game.is_over() {
-    @game is none and identical(@last_game, game)
-  } else {
-    identical(@game, game)
-  }
+// This is the room `before` once a command's play has been made and announced. If that ends the
+// game, it's kept for the show, and only the seats of those who are away are given up.
+spec fn Room.has_played(
+  self,
+  before: Room,
+  visitor: VisitorId,
+  command: RoomCommand,
+  notices: [Notice],
+) -> Bool {
+  opaque
+
+  before.game is some(game)
+    and before.play_for(visitor, command) is some(play)
+    and after_play(game, play) is some(after)
+    and announce(before.seats, after, play) returns _
+    and notices == announce(before.seats, after, play)
+    and if after.is_over() {
+      @game is none
+        and identical(@last_game, after)
+        and @seats == before.seats.filter(seat => seat.visitor is not none)
+    } else {
+      identical(@game, after) and @seats == before.seats
+    }
 }
 
 fn Room.start(edit self, starter: Size) -> List<Notice> {

@@ -4,31 +4,22 @@ part of room
 proof fn command_hides_wishes(
   one: Room,
   other: Room,
+  one_after: Room,
+  other_after: Room,
   owner: Size,
   visitor: VisitorId,
   command: RoomCommand,
+  notices: [Notice],
+  twins: [Notice],
 ) {
-  require one.differs_only_in_wishes(other, owner)
-  claim if one.visitors().find(visitor) is some(seat) and seat != owner {
-    one.look(seat) == other.look(seat)
-  }
+  require one.differs_only_in_wishes(other, owner), one_after.name == other_after.name
+  require one_after.has_played(one, visitor, command, notices)
+  require other_after.has_played(other, visitor, command, twins)
+  claim one_after.has_scored_otherwise(other_after, owner)
+    or (read_alike(notices, twins, one.seats[owner].visitor)
+      and one_after.is_still_twin_of(other_after, owner))
 
-  claim if one.game is some(game)
-      and other.game is some(twin)
-      and one.play_for(visitor, command) is some(play)
-      and after_play(game, play) is some(next)
-      and after_play(twin, play) is some(next_twin)
-      and next.players[owner].grants == next_twin.players[owner].grants {
-    next.differs_only_in_wishes(next_twin, owner)
-      and if announce(one.seats, next, play) returns notices
-          and announce(one.seats, next_twin, play) returns twins {
-            read_alike(notices, twins, one.seats[owner].visitor)
-          }
-  }
-
-  if one.visitors().find(visitor) is some(seat) and seat != owner {
-    look_hides_wishes(one, other, owner, seat)
-  }
+  prove one.play_for(visitor, command) == other.play_for(visitor, command)
 
   if one.game is some(game)
       and other.game is some(twin)
@@ -38,6 +29,7 @@ proof fn command_hides_wishes(
         and after_play(twin, play) is some(next_twin)
         and next.differs_only_in_wishes(next_twin, owner) {
       announcement_hides_wishes(one.seats, next, next_twin, owner, play)
+      prove next.is_over() == next_twin.is_over()
     }
   }
 }
