@@ -1,4 +1,6 @@
 import ./fixtures { stacked_game }
+import ./scenery { Scenery }
+import ./scroll { Panel }
 import ./wishes { Wish }
 
 test "a player sees the plan, the tray and their own wishes, but not the hill behind the tree" {
@@ -33,4 +35,14 @@ test "everyone sees a wish that comes true, and who has won" {
   game.crank(0, 1)
   expect table_for(game, 1).contains("\n* Ann +3 Picnic: near tree, far hill, sun anywhere\n")
   expect outcome(game) == "Scores: Ann 3, Bo 0\nAnn wins!\n"
+}
+
+test "the plan is the same whatever is behind near scenery, or if nothing is" {
+  column = each(0..window_width)
+  front = (Panel { layer: :near, number: 2 + column }, each(Scenery.all))
+  behind = (Panel { layer: :far, number: 1 + column }, each(Scenery.all))
+  var bare = Scroll([front]), painted = Scroll([front, behind])
+  bare.crank(1)
+  painted.crank(1)
+  expect plan(painted) == plan(bare)
 }
