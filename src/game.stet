@@ -113,6 +113,10 @@ pub fn Game.standings(self) -> List<Standing> { @players.map(player => player.st
 
 // The players with the highest score, who share the win.
 pub fn Game.leaders(self) -> List<Standing> {
+  claim every player in @players {
+    result.has(player.standing()) == every other in @players { other.points() <= player.points() }
+  }
+
   standings = @standings()
   standings.filter(leader => standings.all(other => other.score() <= leader.score()))
 }

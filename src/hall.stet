@@ -56,10 +56,17 @@ pub fn mail_key(id: VisitorId) -> tasks.Notify { mail_added.derive(Int(id)) }
 pub fn Hall.has_mail(self, id: VisitorId) -> Bool { not @visitors.at(id).outbox.text.is_empty() }
 
 pub fn Hall.take_mail(edit self, id: VisitorId) -> Outbox {
+  claim result == (old @visitors).at(id).outbox
+
   replace(edit @visitors.at_to_edit(id).outbox, Outbox {})
 }
 
 pub fn Hall.deliver(edit self, edit tx: Tx, notices: [Notice]) {
+  // A notice reaches nobody but the visitor that it's for.
+  claim every id: VisitorId {
+    notices.any(notice => notice.to == id) or @visitors.get(id) == (old @visitors).get(id)
+  }
+
   for notice in notices {
     @visitors.at_to_edit(notice.to).outbox.add(notice)
     tx.wake_all(mail_key(notice.to))

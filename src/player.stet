@@ -27,7 +27,13 @@ pub fn Player.new(name: Str, deck: [Wish]) -> Player {
   Player { name, hand: [deck[0], deck[1], deck[2]], pile: deck[hand_size..] }
 }
 
-pub fn Player.standing(self) -> Standing { Standing { name: @name, grants: @grants } }
+pub spec fn Player.points(self) -> Int { @grants.sum(grant => grant.wish.points) }
+
+pub fn Player.standing(self) -> Standing {
+  claim result.score() == @points()
+
+  Standing { name: @name, grants: @grants }
+}
 
 // The wish in a slot has gone to the bottom of the pile, and the top one has taken its place.
 pub spec fn Player.has_redrawn(self, before: Player, slot: Slot) -> Bool {
