@@ -81,6 +81,8 @@ pub fn reply_hides_wishes(
   owners_visitor = one.seats[owner].visitor
   notices = one.run(visitor, command) catch _ { return proof_only(true) }
   twins = other.run(visitor, command) catch _ { return proof_only(true) }
+
+  // During a game, the only other command that's accepted is `look`.
   proof {
     if command is :move(_) | :skip {
       command_hides_wishes(old one, old other, one, other, owner, visitor, command, notices, twins)

@@ -22,6 +22,7 @@ spec fn is_supplied(view: [Sight?], things: [Thing], scenery: Scenery) -> Bool {
   near >= 0 and far >= 0 and near + far >= demand(things, scenery, none)
 }
 
+// The test that `has_enough` makes for each thing.
 spec fn passes_count(view: [Sight?], things: [Thing], thing: Thing) -> Bool {
   view.count(sight => thing.fits(sight)) >= things.count(other => thing.covers(other))
 }
@@ -46,10 +47,6 @@ proof fn counting_decides(view: View, things: [Thing]) {
   }
 
   if every thing in things { passes_count(view, things, thing) } {
-    prove every scenery: Scenery { is_supplied(view, things, scenery) } by {
-      counts_give_supply(view, things, scenery)
-    }
-
     supply_gives_placement(view, things)
     is_witness(placement(view, things), :anywhere, things, view)
   }
@@ -74,29 +71,6 @@ proof fn covers_by_layer(things: [Thing], thing: Thing) {
       }
 }
 
-proof fn counts_give_supply(view: [Sight?], things: [Thing], scenery: Scenery) {
-  require every thing in things { passes_count(view, things, thing) }
-  claim is_supplied(view, things, scenery)
-
-  count_holds(view, things, Thing { scenery, layer: :near })
-  count_holds(view, things, Thing { scenery, layer: :far })
-  count_holds(view, things, Thing { scenery })
-}
-
-proof fn count_holds(view: [Sight?], things: [Thing], thing: Thing) {
-  require every each in things { passes_count(view, things, each) }
-  claim demand(things, thing.scenery, thing.layer) == 0
-    or if thing.layer is some(layer) {
-      spare(view, things, thing.scenery, layer) >= 0
-    } else {
-      spare(view, things, thing.scenery, :near) + spare(view, things, thing.scenery, :far)
-        >= demand(things, thing.scenery, none)
-    }
-
-  fits_by_layer(view, thing)
-  covers_by_layer(things, thing)
-}
-
 // A column for the last thing, on a layer where the others can spare one.
 spec fn column_for(view: [Sight?], others: [Thing], last: Thing) -> Int {
   layer = last.layer
@@ -114,6 +88,7 @@ spec fn placement(view: [Sight?], things: [Thing]) -> [Int] {
   placement(view.with_item_at(column, none), others) + [column]
 }
 
+// Gives the last thing a column, blanks that column, and places the others in what's left.
 proof fn supply_gives_placement(view: [Sight?], things: [Thing]) {
   require every scenery: Scenery { is_supplied(view, things, scenery) }
   claim is_placement(placement(view, things), things, view)
@@ -124,12 +99,7 @@ proof fn supply_gives_placement(view: [Sight?], things: [Thing]) {
     column = column_for(view, others, last)
     prove is_supplied(view, things, last.scenery)
     prove column >= 0 and shows(view[column], last)
-    rest = view.with_item_at(column, none)
-    prove every scenery: Scenery { is_supplied(rest, others, scenery) } by {
-      prove is_supplied(view, things, scenery)
-    }
-
-    supply_gives_placement(rest, others)
+    supply_gives_placement(view.with_item_at(column, none), others)
   }
 }
 
@@ -142,10 +112,6 @@ proof fn placement_needs_supply(columns: [Int], things: [Thing], view: [Sight?])
     others = things[..things.size - 1]
     rest = view.with_item_at(column, none)
     placement_needs_supply(columns[..others.size], others, rest)
-    prove shows(view[column], things[others.size])
-    prove every scenery: Scenery { is_supplied(view, things, scenery) } by {
-      prove is_supplied(rest, others, scenery)
-    }
   }
 }
 

@@ -29,7 +29,6 @@ proof fn command_hides_wishes(
         and after_play(twin, play) is some(next_twin)
         and next.differs_only_in_wishes(next_twin, owner) {
       announcement_hides_wishes(one.seats, next, next_twin, owner, play)
-      prove next.is_over() == next_twin.is_over()
     }
   }
 }
@@ -51,17 +50,8 @@ proof fn play_hides_wishes(one: Game, other: Game, owner: Size, play: Play) {
   }
 
   if after_play(one, play) is some(game) and after_play(other, play) is some(twin) {
-    prove identical(game.scroll, twin.scroll) by { cases play.move }
-    prove game.tray == twin.tray by { cases play.move }
-    prove every seat, player in game.players { player.name == twin.players[seat].name }
-    prove game.scroll.view() == twin.scroll.view()
     prove every seat in 0..game.players.size {
       if seat != owner { game.players[seat] == twin.players[seat] }
-    } by {
-      prove identical(one.players[seat], other.players[seat])
-      if play.move is :crank(_) {
-        prove game.players[seat].cards() == twin.players[seat].cards()
-      }
     }
   }
 }
