@@ -43,20 +43,30 @@ If you're cut off, the `rejoin` line that you were given gets your seat back. Me
 
 ## What's proved
 
-- The window's view has every near tile that's in the window, and has a far tile just when no near tile is in front of it.
-- Only a crank scores. It grants each player exactly those wishes in their hand that match the view where it stops, and a wish matches only if each thing that it names is in that view.
-- No move winds the scroll backward, and a crank winds it forward by the notches asked for.
-- No move changes a panel that has entered the window, and paint is never painted over.
-- The game accepts a move only for the seat whose turn it is, always accepts that seat's crank, and is unchanged by a move that it refuses.
+The numbers are those of the rules in NOTES.md. The proofs are about calls that return. Only the game's crank, with its scoring and its refill, is also proved never to crash.
+
+1. **Scoring.** Only a crank scores. It grants each player exactly those wishes in their hand that are wholly visible where it stops: each thing named has a column of its own, and a row's are side by side, facing either way. Their other wishes stay in their hand. The winners are those whose granted wishes add up to the most points. Printing wishes, scores and winners is only tested.
+2. **Hiding.** The view has every near tile that's in the window, and has a far tile just when no near tile is in front of it. Drawing that view, and the plan below it, is only tested.
+3. **Winding.** The scroll never winds backward. Only a crank winds it or ends a turn, and it winds by the notches asked for.
+4. **Painting and the show.**
+   - A paint puts its tile on the blank panel asked for, takes it from the tray and uses an action. No move changes any other panel, or one that has entered the window. A swap replaces just the wish asked for, and uses an action.
+   - The game that's kept for the show is the one that ended. It has a scene for every notch, and where a crank stopped, the scene has the picture that the table had then. The captions, and sending the scenes in order and on time, are only tested.
+5. **Private wishes.** During a game, what the room tells the others doesn't depend on your hand or your pile, except through the wishes that come true. That covers `look`, `paint`, `swap`, `crank` and `skip`, the refusals of those and of `start` and `show`, and leaving and rejoining, whoever does them. No scene of the show depends on them either. It's only tested for a game's first screen, replies between games, `join`, `rooms` and the hall's other replies. Nothing checks how long a reply takes.
+6. **Your own turn.**
+   - A connection runs commands and reads mail only as the visitor that it arrived as, and a notice goes into no outbox but its own.
+   - A move is played just as it was given, for its sender's own seat, and is accepted exactly when it's legal. While you're at the table and it's your turn, nobody else's command changes the game. A move that's refused changes nothing.
+   - `join` only adds a seat, `leave` empties only the sender's, and `rejoin` takes only the seat whose key was given. Parsing a line, finding a visitor's room and keeping a key secret are only tested.
+7. **Players who drop out.** `skip` is accepted exactly when the player whose turn it is is away, and only cranks one notch for them. The bag never runs out. An outbox keeps each notice whole and in order, or else stops growing and is marked to hang up. Noticing that a player has gone, fallen silent or stopped reading is only tested.
 
 ## What's only tested
 
-- The rest of matching: that a wish in view does match, that rows are side by side, and that one tree can't stand for two. These are compared with a slow model.
-- Drawing the view, adding up scores, and the show.
-- That wishes stay private, and that a connection plays only its own seat.
-- Parsing, rooms, rejoining, skipping, and slow or simultaneous clients.
+Besides what's named above, that's the deal, the tray's variety, listing and removing rooms, pacing, and clients that act at the same time.
 
-test/games.py plays whole games against the built server, and checks each window and score against a scroll of its own.
+- src/hall.tests runs the same commands in two halls that differ only in one player's deck, and compares all that the others read.
+- src/main.tests runs the server on a simulated network, and compares a whole show with the windows that its players saw.
+- test/games.py plays whole games against the built server, and checks each window and score against a scroll of its own.
+
+That a visitor's room exists and has their seat is checked at run time, as are some indexes and sums. A command that failed such a check would change nothing, and would close its sender's connection.
 
 ## The code
 
@@ -66,3 +76,4 @@ test/games.py plays whole games against the built server, and checks each window
 | picture, screen, show, guide | What players see |
 | protocol, room, hall, outbox | Commands, seats, and who is told what |
 | main, talk | The listener, and each connection's loop |
+| privacy, proofs/ | The proof that wishes stay private, and lemmas |

@@ -31,6 +31,7 @@ pub type Game {
   claim @tray.size <= tray_size and @actions_left <= actions_per_turn
   claim @tray.size + @bag.size
     >= tray_size + @actions_left + actions_per_turn * (turns_for(@players.size) - @turns_taken - 1)
+  // The game ends, so its counts can't overflow.
   claim @turns_taken <= turns_for(@players.size) and @scroll.position <= max_notches * @turns_taken
   // No move winds the scroll backward, or changes a panel that has entered the window.
   claim every method { @scroll.position >= old @scroll.position }

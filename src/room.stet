@@ -120,8 +120,7 @@ pub fn Room.run(edit self, visitor: VisitorId, command: RoomCommand) -> List<Not
     visitor == me or identical(self, old self)
   }
 
-  // A move or a skip is played and announced just when the sender may ask for it and the game takes
-  // it.
+  // A move or a skip is played just when its sender may ask for it and the game accepts it.
   claim if command is :move(_) | :skip {
     succeeds
       == (old @game is some(before)
