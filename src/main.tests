@@ -272,6 +272,23 @@ test "when a player comes back just as they're skipped, their turn is played onc
   })
 }
 
+// ## Floods
+
+test "a rival who keeps reconnecting can't get me cut off, and then play my turn" {
+  with_server(() => {
+    rejoin = start_game_with_key()
+    _ = send("ann", "crank 1\n")
+    for i in 0..50 {
+      _ = write_bytes("ann{i}", "{rejoin}leave\n".repeat(49) + rejoin, 0s)
+    }
+
+    wait(1s)
+    is_cut_off = write_bytes("bo", "", 1s).is_closed()
+    expect not is_cut_off
+    expect send("phone", "{rejoin}skip\n").ends_with("! It's bo's turn, and they're still here.\n")
+  })
+}
+
 // ## The show
 
 fn play_to_the_end() {
