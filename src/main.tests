@@ -2,6 +2,7 @@
 import tasks
 import server/scenarios { checkpoint, close, send_sigterm, wait, write_bytes }
 import ./fixtures { word_after }
+import ./outbox { max_outbox_size }
 
 with scenarios
 
@@ -286,6 +287,34 @@ test "a rival who keeps reconnecting can't get me cut off, and then play my turn
     is_cut_off = write_bytes("bo", "", 1s).is_closed()
     expect not is_cut_off
     expect send("phone", "{rejoin}skip\n").ends_with("! It's bo's turn, and they're still here.\n")
+  })
+}
+
+type Noise = join | rejoin | leave | start | skip | swap | crank | show
+
+fn Noise.line(self, name: Str, rejoin: Str) -> Text {
+  match self {
+    :join => "join attic {name}\n"
+    :rejoin => rejoin
+    :swap | :crank => "{@name} 1\n"
+    else => "{@name}\n"
+  }
+}
+
+test "no burst of lines can fill my outbox, however many connections send it" (
+  is_playing: Bool,
+  noises: [Noise; 4],
+) {
+  with_server(() => {
+    key = word_after(send("ann", "join attic longestname1\n"), "rejoin attic ")
+    _ = send("bo", "join attic bo\n{if is_playing { "start\n" } else { "" }}")
+    for i in 0..50 {
+      lines = noises.map(noise => noise.line("longername{i}", "rejoin attic {key}\n")).join("")
+      _ = write_bytes("p{i}", "{lines.repeat(24)}quit\n", 0s)
+    }
+
+    news = write_bytes("bo", "", 1s)
+    expect news.bytes().size < max_outbox_size and not news.is_closed()
   })
 }
 
