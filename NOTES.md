@@ -31,3 +31,4 @@
 - Any input stops the show for that viewer, and a new game stops it for everyone.
 - A connection is closed after 30 minutes of silence, a line of over 256 bytes, a minute of refusing output, or falling 64 KB behind.
 - After a burst of 100 lines, a connection's lines are run at 20 a second.
+- After a burst of 60, each seat can be joined or rejoined 10 times a second. A faster try is refused, which one connection alone can't cause.

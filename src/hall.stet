@@ -82,11 +82,11 @@ pub fn Hall.show_frame(self, id: VisitorId, index: Size) -> Frame? {
 pub fn Hall.run(edit self, edit tx: Tx, id: VisitorId, command: Command) fails Refusal {
   // A room is always told the real sender, and what they really asked for.
   claim before Room.run(_, sender, request) { sender == id and command == :in_room(request) }
-  claim before Room.join(_, sender, _) { sender == id }
+  claim before Room.join(_, sender, _, _) { sender == id }
   claim before Room.leave(_, sender) { sender == id }
 
   // A seat changes hands only for its key.
-  claim before Room.rejoin(room, sender, seat) {
+  claim before Room.rejoin(room, sender, seat, _) {
     sender == id and command is :rejoin(_, key) and room.seat_with_key(key) == seat
   }
 
@@ -99,7 +99,7 @@ pub fn Hall.run(edit self, edit tx: Tx, id: VisitorId, command: Command) fails R
     :join(room, name) => {
       @check_unseated(id)
       @visitors.at_to_edit(id).room = room
-      @rooms.get_or_insert(room, Room(room)).join(id, name)
+      @rooms.get_or_insert(room, Room(room)).join(id, name, Clock.monotonic())
     }
     :rejoin(room, key) => @rejoin(id, room, key)
     :leave => @leave(id, @room_of(id)) + [Notice { to: id, text: "You leave the room.\n" }]
@@ -147,7 +147,7 @@ fn Hall.rejoin(edit self, id: VisitorId, room: Name, key: Str) -> List<Notice> {
   }
 
   @visitors.at_to_edit(id).room = room
-  notices + @rooms.at_to_edit(room).rejoin(id, seat)
+  notices + @rooms.at_to_edit(room).rejoin(id, seat, Clock.monotonic())
 }
 
 fn Hall.leave(edit self, id: VisitorId, room: Name) -> List<Notice> {

@@ -290,6 +290,19 @@ test "a rival who keeps reconnecting can't get me cut off, and then play my turn
   })
 }
 
+test "a flood on one seat keeps nobody out of another, and its own only for a moment" {
+  with_server(() => {
+    keys = ["ann", "bo"].map(name => word_after(send(name, "join attic {name}\n"), "rejoin attic "))
+    _ = send("cy", "join attic cy\nstart\n")
+    close("bo")
+    _ = write_bytes("ann", "leave\nrejoin attic {keys[0]}\n".repeat(49), 0s)
+    _ = write_bytes("phone", "rejoin attic {keys[0]}\nleave\n".repeat(49), 0s)
+    expect send("bo", "rejoin attic {keys[1]}\n").contains("bo is back.")
+    expect receive("phone").contains("! That seat is changing hands too fast.")
+    expect send("laptop", "rejoin attic {keys[0]}\n").contains("ann is back.")
+  })
+}
+
 type Noise = join | rejoin | leave | start | skip | swap | crank | show
 
 fn Noise.line(self, name: Str, rejoin: Str) -> Text {

@@ -7,6 +7,7 @@ part of room
 spec fn Room.differs_only_in_wishes(self, other: Room, owner: Size) -> Bool {
   @name == other.name
     and @seats == other.seats
+    and @allowances == other.allowances
     and @game is some(game)
     and other.game is some(twin)
     and game.differs_only_in_wishes(twin, owner)
@@ -60,6 +61,7 @@ spec fn Room.has_scored_otherwise(self, other: Room, owner: Size) -> Bool {
 spec fn Room.is_still_twin_of(self, other: Room, owner: Size) -> Bool {
   @name == other.name
     and @seats == other.seats
+    and @allowances == other.allowances
     and @latest_game() is some(game)
     and other.latest_game() is some(twin)
     and game.differs_only_in_wishes(twin, owner)
@@ -97,6 +99,10 @@ pub fn reply_hides_wishes(
   )
 }
 
+fn attempt_rejoin(edit room: Room, visitor: VisitorId, seat: Size, now: MonotonicTime) -> Outcome {
+  :told(room.rejoin(visitor, seat, now) catch refusal { return :refused(refusal) })
+}
+
 // Whoever rejoins in the owner's seat has the owner's key, so they may see that hand.
 pub fn rejoin_hides_wishes(
   edit one: Room,
@@ -104,12 +110,15 @@ pub fn rejoin_hides_wishes(
   owner: Size,
   visitor: VisitorId,
   seat: Size,
+  now: MonotonicTime,
 ) -> ProofOnly<Bool> fails nothing {
   proved require one.differs_only_in_wishes(other, owner)
   claim result
 
-  notices = one.rejoin(visitor, seat)
-  twins = other.rejoin(visitor, seat)
+  first = attempt_rejoin(edit one, visitor, seat, now)
+  second = attempt_rejoin(edit other, visitor, seat, now)
+  :told(notices) = first else return proof_only(first == second)
+  :told(twins) = second else return proof_only(false)
   proof {
     if seat != owner { look_hides_wishes(one, other, owner, seat) }
   }

@@ -2,6 +2,7 @@
 part privacy, proofs/privacy
 
 import codec
+import rate_limit { Bucket, BucketLimit }
 import sha256
 import ./deal
 import ./game { Game, MoveRefusal, max_players, min_players }
@@ -20,6 +21,7 @@ pub type Room {
   seats: List<Seat> = [],  // During a game, these are in the same order as its players.
   game: Game? = none,
   last_game: Game? = none,  // Kept for its show, until the next game starts.
+  allowances: [Bucket?; max_players] = [none; max_players],  // Each seat's share of `seat_pace`.
 }
   claim if @game is some(game) {
     @seats.size == game.players.size
@@ -32,8 +34,14 @@ pub type Room {
   claim every method except [run, start, play, skip] {
     identical(@game, old @game) and identical(@last_game, old @last_game)
   }
+  claim every method except [join, rejoin, spend_allowance] { @allowances == old @allowances }
 
 const no_game = Refusal { reason: "No game is being played. Type start to begin one." }
+
+// Everyone hears of each coming and going, and a new connection starts at a fresh pace. So seats
+// are paced too, or a flood could overflow a player's outbox. One connection alone never reaches
+// this.
+const seat_pace = BucketLimit { n: 10, per: 1s, burst: 60 }
 
 pub fn Room.new(name: Name) -> Room { Room { name } }
 
@@ -47,7 +55,7 @@ pub fn Room.roll_call(self) -> Text { "In {@name}: {@seats.map(seat => seat.name
 // Who is in each seat.
 spec fn Room.visitors(self) -> [VisitorId?] { @seats.map(seat => seat.visitor) }
 
-pub fn Room.join(edit self, visitor: VisitorId, name: Name) -> List<Notice> {
+pub fn Room.join(edit self, visitor: VisitorId, name: Name, now: MonotonicTime) -> List<Notice> {
   // It only ever adds a seat, and never during a game.
   claim if succeeds {
     @game is none and @visitors() == (old self).visitors() + [visitor]
@@ -60,6 +68,7 @@ pub fn Room.join(edit self, visitor: VisitorId, name: Name) -> List<Notice> {
     fail Refusal { reason: "Someone in that room has that name." }
   }
 
+  @spend_allowance(@seats.size, now)
   key = codec.hex(Random.bytes(16))
   @seats.push(Seat { name, key, visitor })
   hint = if @seats.size >= min_players { "Type start when everyone is here.\n" } else { "" }
@@ -75,12 +84,26 @@ pub fn Room.seat_with_key(self, key: Str) -> Size? {
 
 pub fn Room.visitor_in(self, seat: Size) -> VisitorId? { @seats[seat].visitor }
 
-pub fn Room.rejoin(edit self, visitor: VisitorId, seat: Size) -> List<Notice> {
-  claim @visitors() == (old self).visitors().with_item_at(seat, visitor)
+pub fn Room.rejoin(edit self, visitor: VisitorId, seat: Size, now: MonotonicTime) -> List<Notice> {
+  claim if succeeds {
+    @visitors() == (old self).visitors().with_item_at(seat, visitor)
+  }
 
+  claim if fails { identical(self, old self) }
+
+  @spend_allowance(seat, now)
   @seats[seat].visitor = visitor
   tell_each(@seats, _ => "{@seats[seat].name} is back.\n")
     + [Notice { to: visitor, text: @look(seat) }]
+}
+
+fn Room.spend_allowance(edit self, seat: Size, now: MonotonicTime) {
+  var allowance = @allowances[seat] else Bucket.full(seat_pace, now)
+  if allowance.try_take(seat_pace, now) is :wait(_) {
+    fail Refusal { reason: "That seat is changing hands too fast. Try again in a moment." }
+  }
+
+  @allowances[seat] = allowance
 }
 
 pub fn Room.leave(edit self, visitor: VisitorId) -> List<Notice> {

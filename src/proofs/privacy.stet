@@ -13,6 +13,7 @@ proof fn command_hides_wishes(
   twins: [Notice],
 ) {
   require one.differs_only_in_wishes(other, owner), one_after.name == other_after.name
+  require one_after.allowances == other_after.allowances
   require one_after.has_played(one, visitor, command, notices)
   require other_after.has_played(other, visitor, command, twins)
   claim one_after.has_scored_otherwise(other_after, owner)
