@@ -95,6 +95,38 @@ test "a visitor who falls too far behind is told so, and gets nothing more" {
     == Outbox { text: "{backlog}! You fell too far behind.\n", cue: :hang_up }
 }
 
+// ## Crowds
+
+fn run_line(id: VisitorId, line: Str) -> Text {
+  shared_state.change(Shared, (hall, tx) => {
+    hall.run(edit tx, id, protocol.parse(line))
+    hall.take_mail(id).text
+  }) catch refusal {
+    refusal.reason
+  }
+}
+
+fn newcomer() -> VisitorId { shared_state.change(Shared, (hall, _) => hall.arrive()) }
+
+test "no command's work grows with the crowd in other rooms" with Shared = new() {
+  for i in 0..each(0, 20_000) { _ = run_line(newcomer(), "join room{i} ann") }
+
+  // A test counts this in steps. There are too few for any of these commands to visit every room.
+  tasks.isolated(limits: tasks.Limits { cpu: :total(4ms) }, () => {
+    for _ in 0..10 {
+      (ann, bo) = (newcomer(), newcomer())
+      key = word_after(run_line(ann, "join attic ann"), "rejoin attic ")
+      _ = run_line(bo, "join attic bo")
+      tour = "help,rules,rooms,show,start,look,paint hill far 1,swap 1,crank 1,skip,leave"
+      for line in tour.split(',') { _ = run_line(ann, line) }
+      expect run_line(ann, "rejoin attic {key}").ends_with("It's bo's turn.\n")
+      for id in [ann, bo] {
+        shared_state.change(Shared, (hall, tx) => hall.depart(edit tx, id))
+      }
+    }
+  })
+}
+
 // ## Private wishes
 
 type Owner = Int where 0 <= it < 3
