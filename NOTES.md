@@ -25,7 +25,7 @@
 - A wish that's drawn after a crank can't score until the next crank.
 - Players who tie share the win.
 - A room's or a player's name is 1 to 12 ASCII letters or digits. All input is read as lower case.
-- `rooms` lists the first 20 by name, and counts the rest. Anyone can join a room that has a free seat.
+- `rooms` lists by name the 20 that have had a free seat the longest, and counts the rest. Anyone can join a room that has a free seat.
 - A key works until its seat is given up, which happens when its player is away and no game is being played. A wrong key closes the connection, and a right one closes the seat's earlier connection.
 - A room and its game are gone once nobody is in it.
 - Any input stops the show for that viewer, and a new game stops it for everyone.

@@ -1,6 +1,6 @@
 // The state that all connections share: the visitors and the rooms. A change runs on a draft, so if
 // it fails or panics, the state stays as it was.
-import shared_state { SharedState, Table, Tx }
+import shared_state { KeyQueue, SharedState, Table, Tx }
 import tasks
 import ./guide
 import ./outbox { Notice, Outbox, VisitorId }
@@ -19,6 +19,7 @@ data Visitor { room: Name? = none, outbox: Outbox = Outbox {} }
 pub type Hall {
   visitors: Table<VisitorId, Visitor> = Table(),
   rooms: Table<Name, Room> = Table(),
+  open_rooms: KeyQueue<Name> = KeyQueue(),  // Those with a free seat, longest open first.
   arrivals: Int = 0,
 }
   claim every method { @arrivals >= old @arrivals }
@@ -26,6 +27,7 @@ pub type Hall {
 fn Hall.visit_tables(edit self, edit pass: shared_state.Visitor) {
   @visitors.visit(edit pass)
   @rooms.visit(edit pass)
+  @open_rooms.visit(edit pass)
 }
 
 pub fn new() -> SharedState<Hall> { shared_state.new(Hall {}, Hall.visit_tables) }
@@ -99,25 +101,42 @@ pub fn Hall.run(edit self, edit tx: Tx, id: VisitorId, command: Command) fails R
     :join(room, name) => {
       @check_unseated(id)
       @visitors.at_to_edit(id).room = room
-      @rooms.get_or_insert(room, Room(room)).join(id, name, Clock.monotonic())
+      news = @rooms.get_or_insert(room, Room(room)).join(id, name, Clock.monotonic())
+      @relist(room)
+      news
     }
     :rejoin(room, key) => @rejoin(id, room, key)
     :leave => @leave(id, @room_of(id)) + [Notice { to: id, text: "You leave the room.\n" }]
-    :in_room(request) => @rooms.at_to_edit(@room_of(id)).run(id, request)
+    :in_room(request) => {
+      room = @room_of(id)
+      news = @rooms.at_to_edit(room).run(id, request)
+      @relist(room)
+      news
+    }
   }
 
   @deliver(edit tx, notices)
 }
 
+// Every game waits while a command runs, so this looks only at the rooms that it lists.
 fn Hall.list_rooms(self) -> Text {
-  open = @rooms.keys_where((_, room) => room.has_free_seat()).sorted()
-  if open.is_empty() {
+  if @open_rooms.is_empty() {
     return "No room has a free seat. Make one with: join ROOM NAME\n"
   }
 
-  listed = open.first_items(max_rooms_listed).map(name => @rooms.at(name).roll_call()).join("")
-  if open.size <= max_rooms_listed { return listed }
-  "{listed}And {open.size - max_rooms_listed} more.\n"
+  var unlisted = copy @open_rooms, names = List<Name>()  // The copy shares its keys.
+  while names.size < max_rooms_listed { names.push(unlisted.pop_front() else break) }
+  listed = names.sorted().map(name => @rooms.at(name).roll_call()).join("")
+  if unlisted.is_empty() { listed } else { "{listed}And {unlisted.size()} more.\n" }
+}
+
+// Call this after anything that may fill, free or remove a room.
+fn Hall.relist(edit self, room: Name) {
+  if not (@rooms.get(room)?.has_free_seat() else false) {
+    @open_rooms.remove(room)
+  } else if not @open_rooms.has(room) {
+    @open_rooms.push_back(room)
+  }
 }
 
 fn Hall.room_of(self, id: VisitorId) -> Name {
@@ -154,5 +173,6 @@ fn Hall.leave(edit self, id: VisitorId, room: Name) -> List<Notice> {
   @visitors.at_to_edit(id).room = none
   notices = @rooms.at_to_edit(room).leave(id)
   if @rooms.at(room).is_empty() { @rooms.remove(room) }
+  @relist(room)
   notices
 }

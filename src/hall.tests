@@ -82,6 +82,21 @@ test "whatever visitors do, nothing is left once they've all gone" (steps: List<
   expect party.hall.rooms.is_empty() and party.hall.visitors.is_empty()
 }
 
+test "the list always has just the rooms with a free seat" (steps: List<(Guest, Step)>) {
+  var party = Party()
+  opening: List<(Guest, Step)> = [(0, :join(true)), (1, :join(true)), (0, :ask(:start))]
+  for (guest, step) in opening + steps {
+    party.take_step(guest, step)
+    rooms = party.hall.rooms
+    open = rooms.keys_where((_, room) => room.has_free_seat()).sorted()
+    if open.is_empty() {
+      expect party.hall.list_rooms().starts_with("No room has a free seat.")
+    } else {
+      expect party.hall.list_rooms() == open.map(name => rooms.at(name).roll_call()).join("")
+    }
+  }
+}
+
 test "a visitor who falls too far behind is told so, and gets nothing more" {
   var hall = Hall {}, tx = Tx.for_test()
   id = hall.arrive()

@@ -69,6 +69,7 @@ test "when six join at once, five get a seat" {
     replies = simulate(only: [], () => tasks.map_index(6, i => send("p{i}", "join attic p{i}\n")))
     expect replies.count(reply => reply.ends_with("! That room has no free seat.\n")) == 1
     expect replies.count(reply => reply.contains(" joins. ")) == 5
+    expect send("ann", "rooms\n").contains("No room has a free seat.")
   })
 }
 
@@ -87,6 +88,7 @@ test "a long list of rooms is cut short" {
   with_server(() => {
     for i in 10..32 { _ = send("p{i}", "join room{i} ann\n") }
     expect send("p10", "rooms\n").ends_with("In room29: ann.\nAnd 2 more.\n")
+    expect not send("bo", "join attic bo\nrooms\n").contains("\nIn attic")
   })
 }
 
