@@ -401,3 +401,12 @@ test "the show goes on as people come and go, and ends when a new game starts" {
     expect receive("ann").ends_with("then crank 1, 2 or 3.\n")
   })
 }
+
+test "a rival who starts a new game at once can't take the show from me" {
+  with_server(() => {
+    play_to_the_end()
+    _ = send("bo", "start\n")
+    wait(1m)
+    expect receive("ann").count("Scene ") == 21
+  })
+}
