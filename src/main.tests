@@ -410,3 +410,24 @@ test "a rival who starts a new game at once can't take the show from me" {
     expect receive("ann").count("Scene ") == 21
   })
 }
+
+type Pause = Int where 0 <= it <= 6
+data Heckle { is_stranger: Bool, noise: Noise, pause: Pause }
+
+test "if I just watch, I get the whole show, whatever the others do" (heckles: [Heckle; 6]) {
+  with_server(() => {
+    rejoin = start_game_with_key()
+    for turn in 0..20 { _ = send(["ann", "bo"][turn % 2], "crank 1\n") }
+    for heckle in heckles {
+      name = if heckle.is_stranger { "cy" } else { "ann" }
+      _ = send(name, heckle.noise.line(name, rejoin))
+      wait(1s * heckle.pause)
+    }
+
+    wait(1m)
+    titles = List.filled_by(21, index => "Scene {index + 1} of 21").join("\n")
+    seen = receive("bo")
+    headings = seen.lines().filter(line => line.starts_with("Scene ") or line.starts_with("~ "))
+    expect headings.join("\n") == "{titles}\n~ The End ~"
+  })
+}
