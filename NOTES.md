@@ -15,6 +15,7 @@
 5. Nobody else sees my wishes until they come true.
 6. Nobody can play my turn while I'm at the table, and a move that's refused costs me nothing.
 7. A player who drops out or stops reading can't freeze the game for the rest of us.
+8. If I'm there when the game ends, I get the whole show, unless I stop it.
 
 ## Other rules
 - Turns go in the order that players joined, and anyone in the room can start the game.
@@ -28,7 +29,7 @@
 - `rooms` lists by name the 20 that have had a free seat the longest, and counts the rest. Anyone can join a room that has a free seat.
 - A key works until its seat is given up, which happens when its player is away and no game is being played. A wrong key closes the connection, and a right one closes the seat's earlier connection.
 - A room and its game are gone once nobody is in it.
-- Any input stops the show for that viewer, and a new game stops it for everyone.
+- Any input stops the show for that viewer. `start` is refused until each player has finished or stopped the show that ended their game. A new game does stop a replay.
 - A connection is closed after 30 minutes of silence, a line of over 256 bytes, a minute of refusing output, or falling 64 KB behind.
 - After a burst of 100 lines, a connection's lines are run at 20 a second.
 - After a burst of 60, each seat can be joined or rejoined 10 times a second. A faster try is refused, which one connection alone can't cause.

@@ -79,6 +79,10 @@ pub fn Hall.show_frame(self, id: VisitorId, index: Size) -> Frame? {
   @rooms.at(try @visitors.at(id).room).show_frame(index)
 }
 
+pub fn Hall.stop_watching(edit self, id: VisitorId) {
+  if @visitors.at(id).room is some(room) { @rooms.at_to_edit(room).stop_watching(id) }
+}
+
 // ## Commands
 
 pub fn Hall.run(edit self, edit tx: Tx, id: VisitorId, command: Command) fails Refusal {

@@ -66,8 +66,12 @@ fn Party.take_step(edit self, guest: Guest, step: Step) {
       _ = @attempt(turn % 4, :in_room(:move(:crank(1))))
       _ = @attempt(guest, :in_room(:skip))
     }
-    :watch => for index in 0..80 {
-      @heard[guest].add(@hall.show_frame(@ids[guest], index)?.text else break)
+    :watch => {
+      for index in 0..80 {
+        @heard[guest].add(@hall.show_frame(@ids[guest], index)?.text else break)
+      }
+
+      @hall.stop_watching(@ids[guest])
     }
     :ask(command) => _ = @attempt(guest, :in_room(command))
   }

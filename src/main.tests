@@ -210,6 +210,7 @@ test "one player can finish a game that the other has left, and then start anoth
     close("bo")
     _ = receive("ann")
     expect send("ann", "crank 1\nskip\n".repeat(10)).ends_with("Press Enter to stop it.\n")
+    wait(1m)
     expect send("cy", "join attic cy\nstart\n").contains("Scores: ann 0, cy 0\n")
   })
 }
@@ -387,7 +388,7 @@ test "the whole show has the windows that we saw as we played" {
   })
 }
 
-test "the show goes on as people come and go, and ends when a new game starts" {
+test "the show goes on as people come and go, and a replay ends when a new game starts" {
   with_server(() => {
     play_to_the_end()
     close("bo")
@@ -396,6 +397,8 @@ test "the show goes on as people come and go, and ends when a new game starts" {
     seen = receive("ann")
     expect seen.contains("cy joins. In attic: ann, cy.") and seen.contains("Scene 1 of 21")
 
+    expect send("cy", "start\n") == "! ann is still watching the show.\n"
+    _ = send("ann", "show\n")
     _ = send("cy", "start\n")
     wait(1m)
     expect receive("ann").ends_with("then crank 1, 2 or 3.\n")
@@ -408,6 +411,24 @@ test "a rival who starts a new game at once can't take the show from me" {
     _ = send("bo", "start\n")
     wait(1m)
     expect receive("ann").count("Scene ") == 21
+  })
+}
+
+test "a new game can start however the last viewer's show ends" {
+  with_server(() => {
+    rejoin = start_game_with_key()
+    for turn in 0..20 { _ = send(["ann", "bo"][turn % 2], "crank 1\n") }
+    _ = send("cy", "join attic cy\n")
+    expect send("bo", "start\n").ends_with("! ann is still watching the show.\n")
+    match each(0..5) {
+      0 => wait(1m)
+      1 => close("ann")
+      2 => _ = send("ann", "\n")
+      3 => _ = send("ann", "leave\njoin attic ann\n")
+      else => _ = send("phone", rejoin)
+    }
+
+    expect send("bo", "start\n").contains("bo starts the game.")
   })
 }
 

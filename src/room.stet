@@ -14,7 +14,13 @@ import ./show { Frame }
 
 // During a game, a seat is kept for a player who is away, and has no visitor. Whoever knows the key
 // can take the seat.
-data Seat { name: Name, key: Text, visitor: VisitorId? }
+data Seat {
+  name: Name,
+  key: Text,
+  visitor: VisitorId?,
+  // The show that ended their game is still playing. A replay doesn't count.
+  is_watching: Bool = false,
+}
 
 pub type Room {
   name: Name,
@@ -35,6 +41,10 @@ pub type Room {
     identical(@game, old @game) and identical(@last_game, old @last_game)
   }
   claim every method except [join, rejoin, spend_allowance] { @allowances == old @allowances }
+  // Nothing takes the show from a player who is still watching it.
+  claim every method {
+    if (old self).has_audience() and old @game is none { identical(@last_game, old @last_game) }
+  }
 
 const no_game = Refusal { reason: "No game is being played. Type start to begin one." }
 
@@ -93,6 +103,7 @@ pub fn Room.rejoin(edit self, visitor: VisitorId, seat: Size, now: MonotonicTime
 
   @spend_allowance(seat, now)
   @seats[seat].visitor = visitor
+  @seats[seat].is_watching = false  // The show was playing on their old connection.
   tell_each(@seats, _ => "{@seats[seat].name} is back.\n")
     + [Notice { to: visitor, text: @look(seat) }]
 }
@@ -160,9 +171,10 @@ pub fn Room.run(edit self, visitor: VisitorId, command: RoomCommand) -> List<Not
     succeeds == (old @game is some(before) and (old @seats)[before.seat_on_turn()].visitor is none)
   }
 
-  // No game is started over one that's being played.
+  // No game is started over one that's being played, or over its show.
   claim if command is :start {
-    succeeds == (old @game is none and @seats.size >= min_players) and @seats == old @seats
+    succeeds == (old @game is none and @seats.size >= min_players and not (old self).has_audience())
+      and @seats == old @seats
   }
 
   seat = @seat_of(visitor)
@@ -208,7 +220,8 @@ fn after_play(game: Game, play: Play) -> Game? {
 }
 
 // This is the room `before` once a command's play has been made and announced. If that ends the
-// game, it's kept for the show, and only the seats of those who are away are given up.
+// game, it's kept for the show. Those who are here watch it, and only the others' seats are given
+// up.
 spec fn Room.has_played(
   self,
   before: Room,
@@ -226,7 +239,9 @@ spec fn Room.has_played(
     and if after.is_over() {
       @game is none
         and identical(@last_game, after)
-        and @seats == before.seats.filter(seat => seat.visitor is not none)
+        and @seats == before.seats
+          .filter(seat => seat.visitor is not none)
+          .map(seat => Seat { ..seat, is_watching: true })
     } else {
       identical(@game, after) and @seats == before.seats
     }
@@ -236,6 +251,10 @@ fn Room.start(edit self, starter: Size) -> List<Notice> {
   if @game is not none { fail Refusal { reason: "A game is already being played." } }
   if @seats.size < min_players {
     fail Refusal { reason: "A game needs at least {min_players} players." }
+  }
+
+  if @seats.first_where(seat => seat.is_watching) is some(viewer) {
+    fail Refusal { reason: "{viewer.name} is still watching the show." }
   }
 
   @game = deal.new_game(@seats.map(seat => seat.name))
@@ -266,6 +285,7 @@ fn Room.play(edit self, play: Play) -> List<Notice> {
   if game.is_over() {
     @last_game = @game.take()
     @seats.retain(seat => seat.visitor is not none)
+    @seats = @seats.map(seat => Seat { ..seat, is_watching: true })
   }
 
   notices
@@ -321,6 +341,12 @@ pub fn Room.show_frame(self, index: Size) -> Frame? {
   claim result == if @last_game is some(game) { show.frame(game, index) } else { none }
 
   show.frame(try @last_game, index)
+}
+
+spec fn Room.has_audience(self) -> Bool { @seats.any(seat => seat.is_watching) }
+
+pub fn Room.stop_watching(edit self, visitor: VisitorId) {
+  @seats[@seat_of(visitor)].is_watching = false
 }
 
 // The indexes of the seats whose players are here.

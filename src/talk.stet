@@ -65,6 +65,10 @@ fn converse(edit connection: listener.Connection, id: VisitorId) {
     connection.mark_idle()
     if playhead is some(current) {
       playhead = watch(edit connection, id, current)
+      if playhead is none {
+        shared_state.change(Shared, (hall, _) => hall.stop_watching(id))
+      }
+
       continue
     }
 
