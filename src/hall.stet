@@ -69,10 +69,21 @@ pub fn Hall.deliver(edit self, edit tx: Tx, notices: [Notice]) {
     notices.any(notice => notice.to == id) or @visitors.get(id) == (old @visitors).get(id)
   }
 
-  for notice in notices {
+  // Even in a batch for several visitors, each gets all of their own notices, and no others.
+  claim every id: VisitorId { @has_received(old self, id, notices) }
+
+  for index, notice in notices {
+    invariant every id: VisitorId { @has_received(old self, id, notices[..index]) }
+
     @visitors.at_to_edit(notice.to).outbox.add(notice)
     tx.wake_all(mail_key(notice.to))
   }
+}
+
+spec fn Hall.has_received(self, before: Hall, id: VisitorId, notices: [Notice]) -> Bool {
+  earlier = before.visitors.get(id) else return true
+  @visitors.get(id) is some(visitor)
+    and visitor.outbox.contents() == earlier.outbox.contents_after(id, notices)
 }
 
 pub fn Hall.show_frame(self, id: VisitorId, index: Size) -> Frame? {
