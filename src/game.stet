@@ -118,6 +118,8 @@ pub fn Game.leaders(self) -> List<Standing> {
     result.has(player.standing()) == every other in @players { other.points() <= player.points() }
   }
 
+  claim every leader in result { @players.any(player => player.standing() == leader) }
+
   standings = @standings()
   standings.filter(leader => standings.all(other => other.score() <= leader.score()))
 }

@@ -30,7 +30,7 @@ pub fn Player.new(name: Str, deck: [Wish]) -> Player {
 pub spec fn Player.points(self) -> Int { @grants.sum(grant => grant.wish.points) }
 
 pub fn Player.standing(self) -> Standing {
-  claim result.score() == @points()
+  claim result.name == @name and result.score() == @points()
 
   Standing { name: @name, grants: @grants }
 }

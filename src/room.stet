@@ -71,6 +71,7 @@ pub fn Room.join(edit self, visitor: VisitorId, name: Name, now: MonotonicTime) 
     @game is none and @visitors() == (old self).visitors() + [visitor]
   }
 
+  claim (old @seats).is_prefix_of(@seats)
   claim if fails { identical(self, old self) }
 
   if not @has_free_seat() { fail Refusal { reason: "That room has no free seat." } }
@@ -99,6 +100,8 @@ pub fn Room.rejoin(edit self, visitor: VisitorId, seat: Size, now: MonotonicTime
     @visitors() == (old self).visitors().with_item_at(seat, visitor)
   }
 
+  claim every index, other in old @seats { index == seat or @seats[index] == other }
+  claim every index, other in old @seats { @seats[index].key == other.key }
   claim if fails { identical(self, old self) }
 
   @spend_allowance(seat, now)
@@ -124,6 +127,15 @@ pub fn Room.leave(edit self, visitor: VisitorId) -> List<Notice> {
     (old self).visitors().find(visitor) is some(own)
       and @visitors() == (old self).visitors().with_item_at(own, none)
   }
+
+  // Between games, it's given up. No other seat changes in either case.
+  claim (old self).visitors().find(visitor) is some(own)
+    and @seats
+      == if @game is none {
+        (old @seats)[..own] + (old @seats)[own + 1..]
+      } else {
+        (old @seats).with_item_at(own, Seat { ..(old @seats)[own], visitor: none })
+      }
 
   seat = @seat_of(visitor)
   name = @seats[seat].name
@@ -346,6 +358,10 @@ pub fn Room.show_frame(self, index: Size) -> Frame? {
 spec fn Room.has_audience(self) -> Bool { @seats.any(seat => seat.is_watching) }
 
 pub fn Room.stop_watching(edit self, visitor: VisitorId) {
+  // It ends that visitor's show, and nobody else's.
+  claim (old self).visitors().find(visitor) is some(own)
+    and @seats == (old @seats).with_item_at(own, Seat { ..(old @seats)[own], is_watching: false })
+
   @seats[@seat_of(visitor)].is_watching = false
 }
 
