@@ -5,7 +5,9 @@
 - **Does near weather hide things too?** Yes. The spec says "always", so any near tile hides the whole far panel behind it. The walker is on the road below the scenery, and hides nothing.
 - **When does a game end?** After a fixed number of rounds, so that everyone has as many turns. The scroll is as long as the players wind it.
 - **Should games survive a restart?** The spec doesn't ask for it, so they're kept in memory only.
-- **Should a turn have a time limit?** It has none, so a player who keeps typing but never cranks can stall their own room. The others can leave for another.
+- **Should a turn have a time limit?** It has none, so a player who keeps typing but never cranks can stall their own room. The others can leave for another. If a player just walks off, those who wait in silence can reach the 30 minutes first, and be the ones who are cut off. The alternative is to allow `skip` after a few minutes, which would weaken rule 6.
+- **Should a game outlive its last connection?** It doesn't, so if the players share a network and all are cut off at once, their keys no longer work. The alternative is to keep a limited number of empty games for a while, with their room names.
+- **Should a room be private?** None is. A stranger can take its free seats, start a game and stall it. The alternative is a password, or a host who alone can start.
 
 ## Rules that must always hold
 1. My wish scores only when everything it names is visible in the window at once, and then it does score.

@@ -39,7 +39,7 @@ You hold three wishes, such as `tree | house | tree in a row`. On your turn, tak
 
 Where the crank stops, every player scores each of their wishes that's wholly in view, and draws another. A `?` marks a hidden panel, and it pays to remember what's there. The highest score wins after 10, 8, 6 or 5 rounds, for 2, 3, 4 or 5 players.
 
-If you're cut off, the `rejoin` line that you were given gets your seat back. Meanwhile the others can wait for you, or `skip` your turn.
+If you're cut off, the `rejoin` line that you were given gets your seat back, as long as the game is still going and someone has stayed in the room. Meanwhile the others can wait for you, or `skip` your turn.
 
 ## What's proved
 
@@ -53,10 +53,11 @@ The numbers are those of the rules in NOTES.md. The proofs are about calls that 
    - The game that's kept for the show is the one that ended. It has a scene for every notch, and where a crank stopped, the scene has the picture that the table had then. The captions, and sending the scenes in order and on time, are only tested.
 5. **Private wishes.** During a game, what the room tells the others doesn't depend on your hand or your pile, except through the wishes that come true. That covers `look`, `paint`, `swap`, `crank` and `skip`, the refusals of those and of `start` and `show`, and leaving and rejoining, whoever does them. No scene of the show depends on them either. It's only tested for a game's first screen, replies between games, `join`, `rooms` and the hall's other replies. Nothing checks how long a reply takes.
 6. **Your own turn.**
-   - A connection runs commands and reads mail only as the visitor that it arrived as, and a notice goes into no outbox but its own.
+   - A connection runs commands and reads mail only as the visitor that it arrived as, and each notice that's delivered goes into its own outbox and no other. That the hall passes on a room's notices unchanged is only tested.
    - A move is played just as it was given, for its sender's own seat, and is accepted exactly when it's legal. While you're at the table and it's your turn, nobody else's command changes the game. A move that's refused changes nothing.
-   - `join` only adds a seat, `leave` empties only the sender's, and `rejoin` takes only the seat whose key was given. Parsing a line, finding a visitor's room and keeping a key secret are only tested.
-7. **Players who drop out.** `skip` is accepted exactly when the player whose turn it is is away, and only cranks one notch for them. The bag never runs out. An outbox keeps each notice whole and in order, or else stops growing and is marked to hang up. Noticing that a player has gone, fallen silent or stopped reading is only tested.
+   - `join` only adds a seat, `leave` empties only the sender's, and `rejoin` takes only the seat whose key was given. None of them changes another seat. When they're accepted, parsing a line, finding a visitor's room and keeping a key secret are only tested.
+7. **Players who drop out.** `skip` is accepted exactly when the player whose turn it is is away, and only cranks one notch for them. The bag never runs out. An outbox keeps each notice whole and in order, or else stops growing and is marked to hang up. Noticing that a player has gone, fallen silent or stopped reading is only tested. So is the rule that a rival's flood can't get you cut off.
+8. **The whole show.** When a game ends, everyone who is there is marked as watching. While anyone is, `start` is refused and the show can't change. Clearing that mark when a viewer's show ends is only tested.
 
 ## What's only tested
 
@@ -64,6 +65,7 @@ Besides what's named above, that's the deal, the tray's variety, listing and rem
 
 - src/hall.tests runs the same commands in two halls that differ only in one player's deck, and compares all that the others read.
 - src/main.tests runs the server on a simulated network, and compares a whole show with the windows that its players saw.
+- test/crowd.py checks that listing 5,000 rooms doesn't hold up the built server, and src/hall.tests that no command's work grows with the number of rooms.
 - test/games.py plays whole games against the built server, and checks each window and score against a scroll of its own.
 
 That a visitor's room exists and has their seat is checked at run time, as are some indexes and sums. A command that failed such a check would change nothing, and would close its sender's connection.
