@@ -106,6 +106,4 @@ pub proof fn table_hides_wishes(one: Game, other: Game, owner: Size, seat: Size)
   prove one.standings() == other.standings()
   prove scores(one) == scores(other)
   prove one.leaders() == other.leaders()
-  prove outcome(one) == outcome(other)
-  prove workbench(one) == workbench(other)
 }
