@@ -29,3 +29,9 @@ pub fn word_after(text: Str, label: Str) -> Text {
   rest = text.cut_text(label).1 else panic("the label isn't in the text")
   rest.words().first() else panic("nothing follows the label")
 }
+
+// The scores and the winners that a game's last crank printed.
+pub fn ending_in(text: Str) -> Text {
+  before_show = text.cut_text("The lamp is lit").0
+  "{before_show.lines().last_items(2).join("\n")}\n"
+}

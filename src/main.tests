@@ -1,7 +1,7 @@
 // These tests run the real main on a simulated network and clock.
 import tasks
 import server/scenarios { checkpoint, close, send_sigterm, wait, write_bytes }
-import ./fixtures { word_after }
+import ./fixtures { ending_in, word_after }
 import ./outbox { max_outbox_size }
 
 with scenarios
@@ -273,6 +273,33 @@ test "when a player comes back just as they're skipped, their turn is played onc
     expect heard.count(" cranks ") == 1
     expect not (heard.cut_text("ann is back.").1 else panic("ann rejoins")).contains("for ann")
     expect send("ann", "look\n").ends_with("Round 1 of 10. It's bo's turn.\n")
+  })
+}
+
+test "a player who is cut off as the game ends learns who won, and how to see the show" {
+  with_server(() => {
+    rejoin = start_game_with_key()
+    for turn in 0..19 { _ = send(["ann", "bo"][turn % 2], "crank 1\n") }
+    is_before_last_crank = each(true, false)
+    if is_before_last_crank { close("ann") }
+    ending = ending_in(send("bo", "crank 1\n"))
+    if not is_before_last_crank { close("ann") }
+    _ = send("bo", "\n")
+
+    _ = receive("ann")
+    expect send("ann", rejoin)
+      == "That game is over.\n{ending}Type join attic NAME, and then show, to watch it.\n"
+    expect receive("bo") == ""
+    expect send("ann", "rooms\n") == "In attic: bo.\n"
+
+    _ = send("ann", "join attic ann\nshow\n")
+    wait(1m)
+    expect receive("ann").count("Scene ") == 21
+    expect send("bo", "start\n").contains("bo starts the game.")
+    _ = receive("phone")
+    reply = write_bytes("phone", rejoin, 1s)
+    expect reply.bytes() == "! No seat is being kept for that key.\n"
+    expect reply.is_closed()
   })
 }
 
