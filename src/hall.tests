@@ -1,5 +1,5 @@
 import random
-import ./fixtures { word_after }
+import ./fixtures { ending_in, word_after }
 import ./outbox { max_outbox_size }
 import ./protocol { RoomCommand }
 import ./scenery { Scenery }
@@ -112,6 +112,58 @@ test "a visitor who falls too far behind is told so, and gets nothing more" {
 
   expect hall.take_mail(id)
     == Outbox { text: "{backlog}! You fell too far behind.\n", cue: :hang_up }
+}
+
+// ## Keys
+
+const wrong_key = Outbox { text: "! No seat is being kept for that key.\n", cue: :hang_up }
+
+// What a command would get from a new connection. The party doesn't change.
+fn Party.probe(self, command: Command) -> Outbox {
+  var hall = copy @hall, tx = Tx.for_test()
+  id = hall.arrive()
+  hall.run(edit tx, id, command)
+  hall.take_mail(id)
+}
+
+test "a player's key gets their seat, or else the result, for as long as the room has their game" (
+  during: List<(Guest, Step)>,
+  after: List<(Guest, Step)>,
+) {
+  var party = Party()
+  for guest in 0..3 { party.take_step(guest, :join(true)) }
+  party.take_step(0, :ask(:start))
+  first_keys = copy party.rejoins
+  finish: List<(Guest, Step)> = [(0, :hurry), (0, :hurry), (1, :hurry), (2, :hurry)]
+
+  var ending: Text? = none, has_their_game = true
+  for (guest, step) in during + finish + after {
+    party.take_step(guest, step)
+    for reader in 0..4 { _ = party.read_mail(reader) }
+    for text in replace(edit party.heard, ["", "", "", ""]) {
+      if ending is not none and text.contains("starts the game.") { has_their_game = false }
+      if ending is none and text.contains("The lamp is lit") { ending = ending_in(text) }
+    }
+
+    room = party.hall.rooms.get("attic")
+    if room is none { has_their_game = false }
+    for player in 0..4 {
+      for rejoin in [first_keys[player], party.rejoins[player]] {
+        :rejoin("attic", key) = rejoin else continue
+        reply = party.probe(rejoin)
+        if room?.seat_with_key(key) is not none {
+          expect reply.text.starts_with("p{player} is back.\n")
+        } else if not has_their_game {
+          expect rejoin != first_keys[player] or reply == wrong_key
+        } else if rejoin == first_keys[player] {
+          hint = "Type join attic NAME, and then show, to watch it.\n"
+          expect reply == Outbox { text: "That game is over.\n{ending else ""}{hint}" }
+        } else {
+          expect reply == wrong_key  // It was given out after the game.
+        }
+      }
+    }
+  }
 }
 
 // ## Crowds
