@@ -27,7 +27,8 @@ None.
 - Players who tie share the win.
 - A room's or a player's name is 1 to 12 ASCII letters or digits. All input is read as lower case.
 - `rooms` lists by name the 20 that have had a free seat the longest, and counts the rest. Anyone can join a room that has a free seat.
-- A key works until its seat is given up, which happens when its player is away and no game is being played. A wrong key closes the connection, and a right one closes the seat's earlier connection.
+- A key gets its seat until that's given up, which happens when its player is away and no game is being played. Taking a seat closes its earlier connection.
+- After that, the key of one of the last game's players gets its scores and winners and no seat, until a new game starts or the room is gone. Any other key is wrong, and closes the connection.
 - A room is gone once nobody is in it, unless it has an unfinished game. That's kept for 30 minutes from when its last player went, or not at all if every player last went by `leave`. `quit` counts as being cut off.
 - At most 1,000 empty games are kept, and one more drops the one that has been empty longest. `join` is refused there as in any game, and `rooms` omits them.
 - Once a turn has lasted 300 seconds, any other player may `skip` it, and its paints and swaps stand. Before then, a rival's `skip` is refused with the seconds left, rounded up. Nobody can skip their own turn, and nothing is skipped automatically.

@@ -166,8 +166,10 @@ fn Hall.check_unseated(self, id: VisitorId) {
 
 fn Hall.rejoin(edit self, id: VisitorId, room: Name, key: Str) -> List<Notice> {
   @check_unseated(id)
-  seat = @rooms.get(room)?.seat_with_key(key)
-    else return [Notice { to: id, text: "! No seat is being kept for that key.\n", cue: :hang_up }]
+  seat = @rooms.get(room)?.seat_with_key(key) else {
+    if @rooms.get(room)?.result_for(key) is some(text) { return [Notice { to: id, text }] }
+    return [Notice { to: id, text: "! No seat is being kept for that key.\n", cue: :hang_up }]
+  }
 
   // The player's old connection may be dead without the server having noticed yet.
   var notices = List<Notice>()

@@ -27,6 +27,8 @@ pub type Room {
   seats: List<Seat> = [],  // During a game, these are in the same order as its players.
   game: Game? = none,
   last_game: Game? = none,  // Kept for its show, until the next game starts.
+  // The keys of the latest game's players, which outlast their seats.
+  player_keys: List<Text> = [],
   allowances: [Bucket?; max_players] = [none; max_players],  // Each seat's share of `seat_pace`.
 }
   claim if @game is some(game) {
@@ -40,6 +42,7 @@ pub type Room {
   claim every method except [run, start, play, skip] {
     identical(@game, old @game) and identical(@last_game, old @last_game)
   }
+  claim every method except [run, start] { @player_keys == old @player_keys }
   claim every method except [join, rejoin, spend_allowance] { @allowances == old @allowances }
   // Nothing takes the show from a player who is still watching it.
   claim every method {
@@ -91,6 +94,15 @@ pub fn Room.seat_with_key(self, key: Str) -> Size? {
   claim result == @seats.find_where(seat => seat.key == key)
 
   @seats.find_where(seat => sha256.constant_time_eq(seat.key, key))
+}
+
+// What one of the last game's players is told once their seat has been given up.
+pub fn Room.result_for(self, key: Str) -> Text? {
+  claim (result is not none) == (@last_game is not none and @player_keys.any(own => own == key))
+
+  game = try @last_game
+  if not @player_keys.any(own => sha256.constant_time_eq(own, key)) { return none }
+  "That game is over.\n{screen.outcome(game)}Type join {@name} NAME, and then show, to watch it.\n"
 }
 
 pub fn Room.visitor_in(self, seat: Size) -> VisitorId? { @seats[seat].visitor }
@@ -189,6 +201,10 @@ pub fn Room.run(edit self, visitor: VisitorId, command: RoomCommand) -> List<Not
       and @seats == old @seats
   }
 
+  // Only a new game changes whose keys will get its result.
+  claim @player_keys
+    == if succeeds and command is :start { @seats.map(seat => seat.key) } else { old @player_keys }
+
   seat = @seat_of(visitor)
   match command {
     :start => @start(seat)
@@ -271,6 +287,7 @@ fn Room.start(edit self, starter: Size) -> List<Notice> {
 
   @game = deal.new_game(@seats.map(seat => seat.name))
   @last_game = none
+  @player_keys = @seats.map(seat => seat.key)
   tell_each(@seats, seat => "{@seats[starter].name} starts the game.\n{@look(seat)}")
 }
 
