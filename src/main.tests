@@ -236,6 +236,20 @@ test "a player who was cut off finds the table as they left it" {
   })
 }
 
+test "a key is 32 hex digits, and is new even for the same name in the same room" {
+  with_server(() => {
+    keys = [
+      word_after(send("first", "join barn ann\n"), "rejoin barn "),
+      word_after(send("second", "join loft ann\n"), "rejoin loft "),
+      word_after(send("first", "leave\njoin barn ann\n"), "rejoin barn "),
+    ]
+    expect Set.of(keys).size == 3
+    for key in keys {
+      expect key.size == 32 and key.bytes.all(digit => digit is '0'..='9' | 'a'..='f')
+    }
+  })
+}
+
 test "a wrong key gets no seat, and closes the connection" {
   with_server(() => {
     rejoin = start_game_with_key()

@@ -74,6 +74,11 @@ pub fn Room.join(edit self, visitor: VisitorId, name: Name, now: MonotonicTime) 
     @game is none and @visitors() == (old self).visitors() + [visitor]
   }
 
+  // The new seat's key is 16 fresh random bytes, so nothing else can give it away.
+  claim if succeeds {
+    last Random.bytes(16) returned bytes and @seats[@seats.size - 1].key == codec.hex(bytes)
+  }
+
   claim (old @seats).is_prefix_of(@seats)
   claim if fails { identical(self, old self) }
 
