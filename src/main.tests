@@ -64,6 +64,19 @@ test "a refused line is explained, and leaves the visitor where they were" {
   })
 }
 
+test "a name is refused whichever seat has it" {
+  with_server(() => {
+    names = ["ann", "bo", "cy", "di"]
+    _ = receive("eve")
+    for seat, name in names {
+      _ = send(name, "join attic {name}\n")
+      for taken in names[..seat + 1] {
+        expect send("eve", "join attic {taken}\n") == "! Someone in that room has that name.\n"
+      }
+    }
+  })
+}
+
 test "when six join at once, five get a seat" {
   with_server(() => {
     replies = simulate(only: [], () => tasks.map_index(6, i => send("p{i}", "join attic p{i}\n")))

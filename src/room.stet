@@ -35,6 +35,10 @@ pub type Room {
     @seats.size == game.players.size
       and every index, seat in @seats { seat.name == game.players[index].name }
   }
+  // No two players share a name.
+  claim every index, seat in @seats {
+    every earlier in 0..index { @seats[earlier].name != seat.name }
+  }
   // A game is put away for the show as soon as it's over, and there's no show during a game.
   claim if @game is some(game) { not game.is_over() and @last_game is none }
   claim every method { @name == old @name }
