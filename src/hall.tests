@@ -86,9 +86,22 @@ test "whatever visitors do, nothing is left once they've all gone" (steps: List<
   expect party.hall.rooms.is_empty() and party.hall.visitors.is_empty()
 }
 
-test "the list always has just the rooms with a free seat" (steps: List<(Guest, Step)>) {
-  var party = Party()
+test "the list always has just the rooms with a free seat" (
+  is_crowded: Bool,
+  steps: List<(Guest, Step)>,
+) {
+  var party = Party(), tx = Tx.for_test()
   opening: List<(Guest, Step)> = [(0, :join(true)), (1, :join(true)), (0, :ask(:start))]
+
+  // Four guests can't fill a room by themselves.
+  if is_crowded {
+    for i in 0..4 {
+      party.hall.run(edit tx, party.hall.arrive(), :join("barn", "extra{i}"))
+    }
+
+    party.take_step(2, :join(false))
+  }
+
   for (guest, step) in opening + steps {
     party.take_step(guest, step)
     rooms = party.hall.rooms

@@ -86,6 +86,15 @@ test "when six join at once, five get a seat" {
   })
 }
 
+test "a full room is offered again once a seat is free" {
+  with_server(() => {
+    for name in ["ann", "bo", "cy", "di", "ed"] { _ = send(name, "join attic {name}\n") }
+    expect send("ed", "rooms\n").starts_with("No room has a free seat.")
+    _ = send("ed", "leave\n")
+    expect send("ed", "rooms\n") == "In attic: ann, bo, cy, di.\n"
+  })
+}
+
 test "a flood of lines reaches the room slowly, and none is lost" {
   with_server(() => {
     _ = send("ann", "join attic ann\n")
