@@ -129,8 +129,6 @@ test "a visitor who falls too far behind is told so, and gets nothing more" {
 
 // ## Keys
 
-const wrong_key = Outbox { text: "! No seat is being kept for that key.\n", cue: :hang_up }
-
 // What a command would get from a new connection. The party doesn't change.
 fn Party.probe(self, command: Command) -> Outbox {
   var hall = copy @hall, tx = Tx.for_test()
@@ -139,44 +137,67 @@ fn Party.probe(self, command: Command) -> Outbox {
   hall.take_mail(id)
 }
 
+fn check_keys(during: [(Guest, Step)], after: [(Guest, Step)]) {
+  opening: List<(Guest, Step)> = [
+    (0, :join(true)),
+    (1, :join(true)),
+    (2, :join(true)),
+    (0, :ask(:start)),
+  ]
+  finish: List<(Guest, Step)> = [(0, :hurry), (0, :hurry), (1, :hurry), (2, :hurry)]
+
+  // Whose each key is, which were in the room's latest game, and what that printed at its end.
+  var owners = Map<Text, Guest>(), played = List<Text>(), ending: Text? = none
+  var party = Party()
+  for (guest, step) in opening + during + finish + after {
+    party.take_step(guest, step)
+    _ = tasks.sleep(100ms)  // So that `seat_pace` never refuses a probe.
+    if party.rejoins[guest] is :rejoin("attic", key) { owners[key] = guest }
+    room = party.hall.rooms.get("attic")
+    seated = owners.keys().filter(key => room?.seat_with_key(key) is not none)
+    if room is none { played.clear() }
+
+    for reader in 0..4 { _ = party.read_mail(reader) }
+    for reader, text in replace(edit party.heard, ["", "", "", ""]) {
+      if party.hall.visitors.at(party.ids[reader]).room != "attic" { continue }
+      if text.contains("starts the game.") { (played, ending) = (copy seated, none) }
+      if ending is none and text.contains("The lamp is lit") { ending = ending_in(text) }
+    }
+
+    for key, owner in owners {
+      reply = party.probe(:rejoin("attic", key))
+      if seated.has(key) {
+        expect reply.text.starts_with("p{owner} is back.\n")
+      } else if played.has(key) {
+        hint = "Type join attic NAME, and then show, to watch it.\n"
+        expect reply == Outbox { text: "That game is over.\n{ending else ""}{hint}" }
+      } else {
+        expect reply == Outbox { text: "! No seat is being kept for that key.\n", cue: :hang_up }
+      }
+    }
+  }
+}
+
 test "a player's key gets their seat, or else the result, for as long as the room has their game" (
   during: List<(Guest, Step)>,
   after: List<(Guest, Step)>,
 ) {
-  var party = Party()
-  for guest in 0..3 { party.take_step(guest, :join(true)) }
-  party.take_step(0, :ask(:start))
-  first_keys = copy party.rejoins
-  finish: List<(Guest, Step)> = [(0, :hurry), (0, :hurry), (1, :hurry), (2, :hurry)]
+  check_keys(during, after)
+}
 
-  var ending: Text? = none, has_their_game = true
-  for (guest, step) in during + finish + after {
-    party.take_step(guest, step)
-    for reader in 0..4 { _ = party.read_mail(reader) }
-    for text in replace(edit party.heard, ["", "", "", ""]) {
-      if ending is not none and text.contains("starts the game.") { has_their_game = false }
-      if ending is none and text.contains("The lamp is lit") { ending = ending_in(text) }
-    }
-
-    room = party.hall.rooms.get("attic")
-    if room is none { has_their_game = false }
-    for player in 0..4 {
-      for rejoin in [first_keys[player], party.rejoins[player]] {
-        :rejoin("attic", key) = rejoin else continue
-        reply = party.probe(rejoin)
-        if room?.seat_with_key(key) is not none {
-          expect reply.text.starts_with("p{player} is back.\n")
-        } else if not has_their_game {
-          expect rejoin != first_keys[player] or reply == wrong_key
-        } else if rejoin == first_keys[player] {
-          hint = "Type join attic NAME, and then show, to watch it.\n"
-          expect reply == Outbox { text: "That game is over.\n{ending else ""}{hint}" }
-        } else {
-          expect reply == wrong_key  // It was given out after the game.
-        }
-      }
-    }
-  }
+test "a key that's kept for a second game gets that game's result, and one that isn't is wrong" {
+  check_keys(
+    [],
+    [
+      (2, :leave),
+      (0, :watch),
+      (1, :watch),
+      (0, :ask(:start)),
+      (0, :hurry),
+      (0, :hurry),
+      (0, :reconnect),
+    ],
+  )
 }
 
 // ## Crowds
