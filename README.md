@@ -39,6 +39,8 @@ You hold three wishes, such as `tree | house | tree in a row`. On your turn, tak
 
 Where the crank stops, every player scores each of their wishes that's wholly in view, and draws another. A `?` marks a hidden panel, and it pays to remember what's there. The highest score wins after 10, 8, 6 or 5 rounds, for 2, 3, 4 or 5 players.
 
+Once a turn has lasted five minutes, any other player may `skip` it, which cranks one notch. Paints and swaps already made stand. Nothing is skipped automatically.
+
 If you're cut off, the `rejoin` line that you were given gets your seat back, as long as the game is still going and someone has stayed in the room. Meanwhile the others can wait for you, or `skip` your turn. If the game has ended, that line tells you who won, for as long as the room has its show.
 
 ## What's proved

@@ -9,7 +9,8 @@ pub const commands: Str = """
   paint TILE LAYER PANEL  paint ahead of the window, as in: paint tree near 2
   swap WISH               give up a wish for a new one, as in: swap 3
   crank NOTCHES           wind on by 1, 2 or 3 notches, and end your turn
-  skip                    crank one notch for a player who is away
+  skip                    crank one notch for a rival who is away, or whose
+                          turn has lasted five minutes
   show                    watch the last game's show again
   leave                   leave the room
   rejoin ROOM KEY         take your seat back after leaving or being cut off
@@ -33,6 +34,9 @@ pub const rules: Str = """
   Where the crank stops, each player scores every wish of theirs that's wholly
   in view, and draws another. "In a row" means side by side, facing either way.
   A thing can be on either layer unless the wish says near or far.
+
+  Once a turn has lasted five minutes, or at once if its player is away, any
+  other player may skip it. That cranks one notch, and paints and swaps stand.
 
   After the last round, the highest score wins, and the whole show is played.
 

@@ -98,7 +98,7 @@ pub fn Hall.stop_watching(edit self, id: VisitorId) {
 
 pub fn Hall.run(edit self, edit tx: Tx, id: VisitorId, command: Command) fails Refusal {
   // A room is always told the real sender, and what they really asked for.
-  claim before Room.run(_, sender, request) { sender == id and command == :in_room(request) }
+  claim before Room.run(_, sender, request, _) { sender == id and command == :in_room(request) }
   claim before Room.join(_, sender, _, _) { sender == id }
   claim before Room.leave(_, sender) { sender == id }
 
@@ -124,7 +124,7 @@ pub fn Hall.run(edit self, edit tx: Tx, id: VisitorId, command: Command) fails R
     :leave => @leave(id, @room_of(id)) + [Notice { to: id, text: "You leave the room.\n" }]
     :in_room(request) => {
       room = @room_of(id)
-      news = @rooms.at_to_edit(room).run(id, request)
+      news = @rooms.at_to_edit(room).run(id, request, Clock.monotonic())
       @relist(room)
       news
     }

@@ -174,10 +174,14 @@ test "each player is shown their own wishes, whoever's turn it is" {
   })
 }
 
-test "a turn can be skipped only while its player is away" {
+fn too_soon(name: Str, time_left: Str) -> Text {
+  "! It's {name}'s turn, and they're still here. You can skip them in {time_left}.\n"
+}
+
+test "a turn can be skipped at once only while its player is away" {
   with_server(() => {
     _ = start_game()
-    expect send("bo", "skip\n") == "! It's ann's turn, and they're still here.\n"
+    expect send("bo", "skip\n") == too_soon("ann", "300 seconds")
     if each(true, false) { close("ann") } else { _ = send("ann", "leave\n") }
     expect receive("bo") == "ann is away. When it's their turn, you can wait or type skip.\n"
     skipped = send("bo", "skip\n")
@@ -254,7 +258,7 @@ test "a player who was cut off finds the table as they left it" {
     before = send("ann", "look\n")
     close("ann")
     expect send("ann", rejoin).ends_with("ann is back.\n{before}")
-    expect send("bo", "skip\n").ends_with("! It's ann's turn, and they're still here.\n")
+    expect send("bo", "skip\n").ends_with(too_soon("ann", "300 seconds"))
   })
 }
 
@@ -339,6 +343,67 @@ test "a player who is cut off as the game ends learns who won, and how to see th
   })
 }
 
+// ## Slow turns
+
+fn wait_until(time: MonotonicTime) { wait(time - Clock.monotonic()) }
+
+test "a turn can be skipped after five minutes, whatever its player has done in them" {
+  with_server(() => {
+    rejoin = start_game_with_key()
+    began = Clock.monotonic()
+    tile = word_after(send("ann", "look\n"), "Tray: ").trim_suffix(",")
+    wait_until(began + 100s)
+    _ = send("ann", "paint {tile} far 6\n")
+    wait_until(began + 200s)
+    _ = send("phone", rejoin)
+    _ = receive("bo")
+    wait_until(began + 240s)
+    expect send("bo", "skip\n") == too_soon("ann", "60 seconds")
+    wait_until(began + 299s)
+    expect send("bo", "skip\n") == too_soon("ann", "1 second")
+
+    wait_until(began + 300s)
+    (bo, ann) = (send("bo", "skip\n"), receive("phone"))
+    for screen in [bo, ann] {
+      expect screen.starts_with("\nbo cranks 1 notch for ann.\n")
+      expect screen.contains(" {tile.pad_end(6)}.\nnear ")
+    }
+
+    expect bo.contains("Your turn") and ann.ends_with("It's bo's turn.\n")
+    expect send("phone", "skip\n") == too_soon("bo", "300 seconds")
+  })
+}
+
+test "a slow turn is still its player's until someone else skips it" {
+  with_server(() => {
+    _ = start_game()
+    wait(10m)
+    expect send("ann", "skip\n") == "! It's ann's turn, and they're still here.\n"
+    expect send("bo", "crank 1\n") == "! It isn't your turn.\n"
+    expect send("ann", "crank 2\n").starts_with("\nann cranks 2 notches.\n")
+  })
+}
+
+test "when a slow player cranks just as two others skip, one turn is played" {
+  with_server(() => {
+    for name in ["ann", "bo", "cy"] { _ = send(name, "join attic {name}\n") }
+    _ = send("ann", "start\n")
+    wait(5m)
+    lines: List<(Text, Text)> = [("ann", "crank 3\n"), ("bo", "skip\n"), ("cy", "skip\n")]
+    replies = simulate(only: [], () => tasks.map(lines, ((name, line)) => send(name, line)))
+
+    expect replies.count(reply => reply.contains("! It")) == 2
+    expect replies.all(reply => reply.count(" cranks ") == 1)
+    expect send("ann", "look\n").ends_with("Round 1 of 8. It's bo's turn.\n")
+  })
+}
+
+test "help and rules say when a turn can be skipped" {
+  with_server(() => {
+    expect send("ann", each("help\n", "rules\n")).contains("turn has lasted five minutes")
+  })
+}
+
 // ## Floods
 
 test "a rival who keeps reconnecting can't get me cut off, and then play my turn" {
@@ -352,7 +417,7 @@ test "a rival who keeps reconnecting can't get me cut off, and then play my turn
     wait(1s)
     is_cut_off = write_bytes("bo", "", 1s).is_closed()
     expect not is_cut_off
-    expect send("phone", "{rejoin}skip\n").ends_with("! It's bo's turn, and they're still here.\n")
+    expect send("phone", "{rejoin}skip\n").ends_with(too_soon("bo", "299 seconds"))
   })
 }
 

@@ -8,6 +8,7 @@ spec fn Room.differs_only_in_wishes(self, other: Room, owner: Size) -> Bool {
   @name == other.name
     and @seats == other.seats
     and @allowances == other.allowances
+    and @turn_began == other.turn_began
     and @game is some(game)
     and other.game is some(twin)
     and game.differs_only_in_wishes(twin, owner)
@@ -15,8 +16,13 @@ spec fn Room.differs_only_in_wishes(self, other: Room, owner: Size) -> Bool {
 
 type Outcome = told(List<Notice>) | refused(Refusal)
 
-fn attempt(edit room: Room, visitor: VisitorId, command: RoomCommand) -> Outcome {
-  :told(room.run(visitor, command) catch refusal { return :refused(refusal) })
+fn attempt(
+  edit room: Room,
+  visitor: VisitorId,
+  command: RoomCommand,
+  now: MonotonicTime,
+) -> Outcome {
+  :told(room.run(visitor, command, now) catch refusal { return :refused(refusal) })
 }
 
 // Whoever sends a command, it's refused in both rooms in the same words, or in neither.
@@ -26,13 +32,14 @@ pub fn refusal_hides_wishes(
   owner: Size,
   visitor: VisitorId,
   command: RoomCommand,
+  now: MonotonicTime,
 ) -> Bool fails nothing {
   proved require one.differs_only_in_wishes(other, owner)
   claim result
 
-  proof refused_play_hides_wishes(one, other, owner, visitor, command)
-  first = attempt(edit one, visitor, command)
-  second = attempt(edit other, visitor, command)
+  proof refused_play_hides_wishes(one, other, owner, visitor, command, now)
+  first = attempt(edit one, visitor, command, now)
+  second = attempt(edit other, visitor, command, now)
   are_alike = (first is :told(_) and second is :told(_)) or first == second
   prove are_alike by { cases command }
   are_alike
@@ -62,6 +69,7 @@ spec fn Room.is_still_twin_of(self, other: Room, owner: Size) -> Bool {
   @name == other.name
     and @seats == other.seats
     and @allowances == other.allowances
+    and @turn_began == other.turn_began
     and @latest_game() is some(game)
     and other.latest_game() is some(twin)
     and game.differs_only_in_wishes(twin, owner)
@@ -76,18 +84,30 @@ pub fn reply_hides_wishes(
   owner: Size,
   visitor: VisitorId,
   command: RoomCommand,
+  now: MonotonicTime,
 ) -> ProofOnly<Bool> fails nothing {
   proved require one.differs_only_in_wishes(other, owner)
   claim result
 
   owners_visitor = one.seats[owner].visitor
-  notices = one.run(visitor, command) catch _ { return proof_only(true) }
-  twins = other.run(visitor, command) catch _ { return proof_only(true) }
+  notices = one.run(visitor, command, now) catch _ { return proof_only(true) }
+  twins = other.run(visitor, command, now) catch _ { return proof_only(true) }
 
   // During a game, the only other command that's accepted is `look`.
   proof {
     if command is :move(_) | :skip {
-      command_hides_wishes(old one, old other, one, other, owner, visitor, command, notices, twins)
+      command_hides_wishes(
+        old one,
+        old other,
+        one,
+        other,
+        owner,
+        visitor,
+        command,
+        now,
+        notices,
+        twins,
+      )
     } else if one.visitors().find(visitor) is some(seat) and seat != owner {
       look_hides_wishes(one, other, owner, seat)
     }

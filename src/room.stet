@@ -26,6 +26,7 @@ pub type Room {
   name: Name,
   seats: List<Seat> = [],  // During a game, these are in the same order as its players.
   game: Game? = none,
+  turn_began: MonotonicTime = MonotonicTime.distant_past(),
   last_game: Game? = none,  // Kept for its show, until the next game starts.
   // The keys of the latest game's players, which outlast their seats.
   player_keys: List<Text> = [],
@@ -47,11 +48,15 @@ pub type Room {
     identical(@game, old @game) and identical(@last_game, old @last_game)
   }
   claim every method except [run, start] { @player_keys == old @player_keys }
+  claim every method except [run, start, play, skip] { @turn_began == old @turn_began }
   claim every method except [join, rejoin, spend_allowance] { @allowances == old @allowances }
   // Nothing takes the show from a player who is still watching it.
   claim every method {
     if (old self).has_audience() and old @game is none { identical(@last_game, old @last_game) }
   }
+
+// How long a player who is here can keep the others waiting.
+const turn_time = 300s
 
 const no_game = Refusal { reason: "No game is being played. Type start to begin one." }
 
@@ -179,30 +184,44 @@ fn Room.seat_of(self, visitor: VisitorId) -> Size {
 
 // ## Playing
 
-pub fn Room.run(edit self, visitor: VisitorId, command: RoomCommand) -> List<Notice> fails Refusal {
+pub fn Room.run(
+  edit self,
+  visitor: VisitorId,
+  command: RoomCommand,
+  now: MonotonicTime,
+) -> List<Notice> fails Refusal {
   claim if fails or command is :look | :show { identical(self, old self) }
 
-  // While I'm at the table and it's my turn, nothing that anyone else sends changes the room.
+  // While I'm at the table and it's my turn, nothing that anyone else sends changes the room,
+  // except a skip once I've had five minutes.
   claim if old @game is some(before) and (old @seats)[before.seat_on_turn()].visitor is some(me) {
-    visitor == me or identical(self, old self)
+    visitor == me or identical(self, old self) or (command is :skip and now - old @turn_began >= 5m)
   }
 
   // A move or a skip is played just when its sender may ask for it and the game accepts it.
   claim if command is :move(_) | :skip {
     succeeds
       == (old @game is some(before)
-        and (old self).play_for(visitor, command) is some(play)
+        and (old self).play_for(visitor, command, now) is some(play)
         and after_play(before, play) is not none)
   }
 
   claim if succeeds and command is :move(_) | :skip {
-    @has_played(old self, visitor, command, result)
+    @has_played(old self, visitor, command, now, result)
   }
 
-  // A player who is away can't hold up the game.
+  // A player who is away can't hold up the game, and one who is here can only for five minutes.
   claim if command is :skip {
-    succeeds == (old @game is some(before) and (old @seats)[before.seat_on_turn()].visitor is none)
+    succeeds
+      == (old @game is some(before) and match (old @seats)[before.seat_on_turn()].visitor {
+        none => true
+        some(player) => player != visitor and now - old @turn_began >= 5m
+      })
   }
+
+  // The clock starts with each turn, and no other command restarts it.
+  claim @turn_began
+    == if succeeds and command is :start | :skip | :move(:crank(_)) { now } else { old @turn_began }
 
   // No game is started over one that's being played, or over its show.
   claim if command is :start {
@@ -216,25 +235,24 @@ pub fn Room.run(edit self, visitor: VisitorId, command: RoomCommand) -> List<Not
 
   seat = @seat_of(visitor)
   match command {
-    :start => @start(seat)
+    :start => @start(seat, now)
     :look => [Notice { to: visitor, text: @look(seat) }]
-    :skip => @skip(seat)
+    :skip => @skip(seat, now)
     :show => [@replay(visitor)]
-    :move(move) => @play(Play { mover: seat, move })
+    :move(move) => @play(Play { mover: seat, move }, now)
   }
 }
 
-// A visitor may make any move for their own seat, or crank one notch for a player who is away.
-spec fn Room.play_for(self, visitor: VisitorId, command: RoomCommand) -> Play? {
+// A visitor may make any move for their own seat, or crank one notch for a rival who is away or
+// has had five minutes.
+spec fn Room.play_for(self, visitor: VisitorId, command: RoomCommand, now: MonotonicTime) -> Play? {
   own = try @visitors().find(visitor)
   on_turn = (try @game).seat_on_turn()
+  player = @seats[on_turn].visitor
+  is_stalling = player is none or (player != visitor and now - @turn_began >= 5m)
   match command {
     :move(move) => Play { mover: own, move }
-    :skip if @seats[on_turn].visitor is none => Play {
-      mover: on_turn,
-      move: :crank(1),
-      skipper: own,
-    }
+    :skip if is_stalling => Play { mover: on_turn, move: :crank(1), skipper: own }
     else => none
   }
 }
@@ -264,12 +282,13 @@ spec fn Room.has_played(
   before: Room,
   visitor: VisitorId,
   command: RoomCommand,
+  now: MonotonicTime,
   notices: [Notice],
 ) -> Bool {
   opaque
 
   before.game is some(game)
-    and before.play_for(visitor, command) is some(play)
+    and before.play_for(visitor, command, now) is some(play)
     and after_play(game, play) is some(after)
     and announce(before.seats, after, play) returns _
     and notices == announce(before.seats, after, play)
@@ -284,7 +303,7 @@ spec fn Room.has_played(
     }
 }
 
-fn Room.start(edit self, starter: Size) -> List<Notice> {
+fn Room.start(edit self, starter: Size, now: MonotonicTime) -> List<Notice> {
   if @game is not none { fail Refusal { reason: "A game is already being played." } }
   if @seats.size < min_players {
     fail Refusal { reason: "A game needs at least {min_players} players." }
@@ -295,6 +314,7 @@ fn Room.start(edit self, starter: Size) -> List<Notice> {
   }
 
   @game = deal.new_game(@seats.map(seat => seat.name))
+  @turn_began = now
   @last_game = none
   @player_keys = @seats.map(seat => seat.key)
   tell_each(@seats, seat => "{@seats[starter].name} starts the game.\n{@look(seat)}")
@@ -311,14 +331,15 @@ fn table_and_prompt(seats: [Seat], game: Game, reader: Size) -> Text {
   screen.table_for(game, reader) + screen.prompt(game, reader) + reminder
 }
 
-// A move for the `mover` seat. `skipper` is the seat that made it for them, if they're away.
+// A move for the `mover` seat. `skipper` is the seat that made it for them, if any.
 data Play { mover: Size, move: Move, skipper: Size? = none }
 
-fn Room.play(edit self, play: Play) -> List<Notice> {
+fn Room.play(edit self, play: Play, now: MonotonicTime) -> List<Notice> {
   claim if old @game is some(before) and fails refusal { refusal_of(before, play) == refusal }
 
   edit game = @game else fail no_game
   make_move(edit game, play.mover, play.move)
+  if play.move is :crank(_) { @turn_began = now }
   notices = announce(@seats, game, play)
   if game.is_over() {
     @last_game = @game.take()
@@ -329,15 +350,21 @@ fn Room.play(edit self, play: Play) -> List<Notice> {
   notices
 }
 
-fn Room.skip(edit self, skipper: Size) -> List<Notice> {
+fn Room.skip(edit self, skipper: Size, now: MonotonicTime) -> List<Notice> {
   game = @game else fail no_game
   seat = game.seat_on_turn()
   Seat { name, visitor, .. } = @seats[seat]
   if visitor is not none {
-    fail Refusal { reason: "It's {name}'s turn, and they're still here." }
+    still_here = "It's {name}'s turn, and they're still here."
+    if visitor == @seats[skipper].visitor { fail Refusal { reason: still_here } }
+    time_left = turn_time - (now - @turn_began)
+    if time_left > 0s {
+      wait = time_left.round_up(1s).seconds().with_noun("second", "seconds")
+      fail Refusal { reason: "{still_here} You can skip them in {wait}." }
+    }
   }
 
-  @play(Play { mover: seat, move: :crank(1), skipper })
+  @play(Play { mover: seat, move: :crank(1), skipper }, now)
 }
 
 // Tells everyone of a move that has been made, and cues the show if it was the last.

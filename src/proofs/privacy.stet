@@ -9,22 +9,24 @@ proof fn command_hides_wishes(
   owner: Size,
   visitor: VisitorId,
   command: RoomCommand,
+  now: MonotonicTime,
   notices: [Notice],
   twins: [Notice],
 ) {
   require one.differs_only_in_wishes(other, owner), one_after.name == other_after.name
-  require one_after.allowances == other_after.allowances
-  require one_after.has_played(one, visitor, command, notices)
-  require other_after.has_played(other, visitor, command, twins)
+  require one_after.allowances == other_after.allowances,
+    one_after.turn_began == other_after.turn_began
+  require one_after.has_played(one, visitor, command, now, notices)
+  require other_after.has_played(other, visitor, command, now, twins)
   claim one_after.has_scored_otherwise(other_after, owner)
     or (read_alike(notices, twins, one.seats[owner].visitor)
       and one_after.is_still_twin_of(other_after, owner))
 
-  prove one.play_for(visitor, command) == other.play_for(visitor, command)
+  prove one.play_for(visitor, command, now) == other.play_for(visitor, command, now)
 
   if one.game is some(game)
       and other.game is some(twin)
-      and one.play_for(visitor, command) is some(play) {
+      and one.play_for(visitor, command, now) is some(play) {
     play_hides_wishes(game, twin, owner, play)
     if after_play(game, play) is some(next)
         and after_play(twin, play) is some(next_twin)
@@ -86,11 +88,12 @@ proof fn refused_play_hides_wishes(
   owner: Size,
   visitor: VisitorId,
   command: RoomCommand,
+  now: MonotonicTime,
 ) {
   require one.differs_only_in_wishes(other, owner)
   claim if one.game is some(game)
       and other.game is some(twin)
-      and one.play_for(visitor, command) is some(play) {
+      and one.play_for(visitor, command, now) is some(play) {
     if refusal_of(game, play) is some(first) and refusal_of(twin, play) is some(second) {
       first == second
     }
