@@ -25,7 +25,7 @@ A tile game for two to five players, served over TCP. You paint a long scroll ah
 
 Each player connects with a line-by-line client, such as `nc 127.0.0.1 7070`, in a terminal that's 80 columns wide. One types `join attic ann`, another types `join attic bo`, and either types `start`. `rules` explains the game, and `help` lists the commands.
 
-Games are kept in memory, so a restart ends them. There are no accounts, and the connection isn't encrypted.
+Games are kept in memory, so a restart ends them. There are no accounts, and the connection isn't encrypted. Rooms are public: anyone can take a free seat in any room, and start its game.
 
 ## Playing
 
@@ -41,7 +41,9 @@ Where the crank stops, every player scores each of their wishes that's wholly in
 
 Once a turn has lasted five minutes, any other player may `skip` it, which cranks one notch. Paints and swaps already made stand. Nothing is skipped automatically.
 
-If you're cut off, the `rejoin` line that you were given gets your seat back, as long as the game is still going and someone has stayed in the room. Meanwhile the others can wait for you, or `skip` your turn. If the game has ended, that line tells you who won, for as long as the room has its show.
+If you're cut off, the `rejoin` line that you were given gets your seat back. Meanwhile the others can wait for you, or `skip` your turn at once. If the game has ended, that line tells you who won, for as long as the room has its show.
+
+An unfinished game is kept for 30 minutes after its last player goes, unless every player went by `leave`. The turn's five minutes start again when someone returns. The server keeps at most 1,000 empty games, and one more drops the one that has been empty longest.
 
 ## What's proved
 

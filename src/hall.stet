@@ -5,21 +5,23 @@ import tasks
 import ./guide
 import ./outbox { Notice, Outbox, VisitorId }
 import ./protocol { Command, Name, Refusal }
-import ./room { Room }
+import ./room { Exit, Room }
 import ./show { Frame }
 
 const max_rooms_listed = 20
+const max_empty_games = 1000
 const mail_added = tasks.Notify.new()
 
 pub shared port Shared = SharedState<Hall>
 
 data Visitor { room: Name? = none, outbox: Outbox = Outbox {} }
 
-// A room lasts only while a visitor is in it, so the listener's limit on connections bounds both.
+// The listener's limit on connections bounds the visitors, and so all rooms but the empty games.
 pub type Hall {
   visitors: Table<VisitorId, Visitor> = Table(),
   rooms: Table<Name, Room> = Table(),
-  open_rooms: KeyQueue<Name> = KeyQueue(),  // Those with a free seat, longest open first.
+  open_rooms: KeyQueue<Name> = KeyQueue(),   // Those with a free seat, longest open first.
+  empty_games: KeyQueue<Name> = KeyQueue(),  // Longest empty first.
   arrivals: Int = 0,
 }
   claim every method { @arrivals >= old @arrivals }
@@ -28,6 +30,7 @@ fn Hall.visit_tables(edit self, edit pass: shared_state.Visitor) {
   @visitors.visit(edit pass)
   @rooms.visit(edit pass)
   @open_rooms.visit(edit pass)
+  @empty_games.visit(edit pass)
 }
 
 pub fn new() -> SharedState<Hall> { shared_state.new(Hall {}, Hall.visit_tables) }
@@ -45,9 +48,9 @@ pub fn Hall.arrive(edit self) -> VisitorId {
 }
 
 pub fn Hall.depart(edit self, edit tx: Tx, id: VisitorId) {
-  claim before Room.leave(_, leaver) { leaver == id }
+  claim before Room.leave(_, leaver, exit, _) { leaver == id and exit is :disconnected }
 
-  if @visitors.at(id).room is some(room) { @deliver(edit tx, @leave(id, room)) }
+  if @visitors.at(id).room is some(room) { @deliver(edit tx, @leave(id, room, :disconnected)) }
   @visitors.remove(id)
 }
 
@@ -100,7 +103,9 @@ pub fn Hall.run(edit self, edit tx: Tx, id: VisitorId, command: Command) fails R
   // A room is always told the real sender, and what they really asked for.
   claim before Room.run(_, sender, request, _) { sender == id and command == :in_room(request) }
   claim before Room.join(_, sender, _, _) { sender == id }
-  claim before Room.leave(_, sender) { sender == id }
+  claim before Room.leave(_, sender, exit, _) {
+    sender == id and command is :leave and exit is :typed_leave
+  }
 
   // A seat changes hands only for its key.
   claim before Room.rejoin(room, sender, seat, _) {
@@ -115,13 +120,15 @@ pub fn Hall.run(edit self, edit tx: Tx, id: VisitorId, command: Command) fails R
     :rooms => [Notice { to: id, text: @list_rooms() }]
     :join(room, name) => {
       @check_unseated(id)
+      @drop_if_abandoned(room)
       @visitors.at_to_edit(id).room = room
       news = @rooms.get_or_insert(room, Room(room)).join(id, name, Clock.monotonic())
       @relist(room)
       news
     }
     :rejoin(room, key) => @rejoin(id, room, key)
-    :leave => @leave(id, @room_of(id)) + [Notice { to: id, text: "You leave the room.\n" }]
+    :leave =>
+      @leave(id, @room_of(id), :typed_leave) + [Notice { to: id, text: "You leave the room.\n" }]
     :in_room(request) => {
       room = @room_of(id)
       news = @rooms.at_to_edit(room).run(id, request, Clock.monotonic())
@@ -166,6 +173,7 @@ fn Hall.check_unseated(self, id: VisitorId) {
 
 fn Hall.rejoin(edit self, id: VisitorId, room: Name, key: Str) -> List<Notice> {
   @check_unseated(id)
+  @drop_if_abandoned(room)
   seat = @rooms.get(room)?.seat_with_key(key) else {
     if @rooms.get(room)?.result_for(key) is some(text) { return [Notice { to: id, text }] }
     return [Notice { to: id, text: "! No seat is being kept for that key.\n", cue: :hang_up }]
@@ -183,13 +191,30 @@ fn Hall.rejoin(edit self, id: VisitorId, room: Name, key: Str) -> List<Notice> {
   }
 
   @visitors.at_to_edit(id).room = room
+  @empty_games.remove(room)
   notices + @rooms.at_to_edit(room).rejoin(id, seat, Clock.monotonic())
 }
 
-fn Hall.leave(edit self, id: VisitorId, room: Name) -> List<Notice> {
+fn Hall.leave(edit self, id: VisitorId, room: Name, exit: Exit) -> List<Notice> {
   @visitors.at_to_edit(id).room = none
-  notices = @rooms.at_to_edit(room).leave(id)
-  if @rooms.at(room).is_empty() { @rooms.remove(room) }
+  notices = @rooms.at_to_edit(room).leave(id, exit, Clock.monotonic())
+  if @rooms.at(room).is_empty() { @empty_games.push_back(room) }
+  @drop_if_abandoned(room)
+  if @empty_games.size() > max_empty_games and @empty_games.first() is some(oldest) {
+    @drop(oldest)
+  }
+
   @relist(room)
   notices
+}
+
+// An empty game isn't listed, so nobody can tell that its time is up until they name it. Call this
+// before going into a room by name. `max_empty_games` bounds those that are never asked for.
+fn Hall.drop_if_abandoned(edit self, room: Name) {
+  if @rooms.get(room)?.is_abandoned(Clock.monotonic()) else false { @drop(room) }
+}
+
+fn Hall.drop(edit self, room: Name) {
+  @rooms.remove(room)
+  @empty_games.remove(room)
 }

@@ -77,13 +77,23 @@ fn Party.take_step(edit self, guest: Guest, step: Step) {
   }
 }
 
-test "whatever visitors do, nothing is left once they've all gone" (steps: List<(Guest, Step)>) {
+test "whatever visitors do, only empty games are left once they've all gone" (
+  steps: List<(Guest, Step)>,
+) {
   var party = Party(), tx = Tx.for_test()
   opening: List<(Guest, Step)> = [(0, :join(true)), (1, :join(true)), (0, :ask(:start))]
   for (guest, step) in opening + steps { party.take_step(guest, step) }
 
   for id in party.ids { party.hall.depart(edit tx, id) }
-  expect party.hall.rooms.is_empty() and party.hall.visitors.is_empty()
+  expect party.hall.visitors.is_empty() and party.hall.open_rooms.is_empty()
+  expect party.hall.rooms.keys().sorted() == party.hall.empty_games.keys().sorted()
+
+  _ = tasks.sleep(30m)
+  for room in ["attic", "barn"] {
+    party.hall.run(edit tx, party.hall.arrive(), :rejoin(room, "0"))
+  }
+
+  expect party.hall.rooms.is_empty() and party.hall.empty_games.is_empty()
 }
 
 test "the list always has just the rooms with a free seat" (
@@ -213,23 +223,65 @@ fn run_line(id: VisitorId, line: Str) -> Text {
 
 fn newcomer() -> VisitorId { shared_state.change(Shared, (hall, _) => hall.arrive()) }
 
+fn hang_up(id: VisitorId) {
+  shared_state.change(Shared, (hall, tx) => hall.depart(edit tx, id))
+}
+
 test "no command's work grows with the crowd in other rooms" with Shared = new() {
-  for i in 0..each(0, 20_000) { _ = run_line(newcomer(), "join room{i} ann") }
+  is_crowded = each(false, true)
+  if is_crowded {
+    for i in 0..20_000 { _ = run_line(newcomer(), "join room{i} ann") }
+    for i in 0..1000 { _ = empty_game("empty{i}") }
+  }
 
   // A test counts this in steps. There are too few for any of these commands to visit every room.
   tasks.isolated(limits: tasks.Limits { cpu: :total(4ms) }, () => {
-    for _ in 0..10 {
+    for i in 0..10 {
       (ann, bo) = (newcomer(), newcomer())
-      key = word_after(run_line(ann, "join attic ann"), "rejoin attic ")
-      _ = run_line(bo, "join attic bo")
+      key = word_after(run_line(ann, "join attic{i} ann"), "rejoin attic{i} ")
+      _ = run_line(bo, "join attic{i} bo")
       tour = "help,rules,rooms,show,start,look,paint hill far 1,swap 1,crank 1,skip,leave"
       for line in tour.split(',') { _ = run_line(ann, line) }
-      expect run_line(ann, "rejoin attic {key}").ends_with("It's bo's turn.\n")
-      for id in [ann, bo] {
-        shared_state.change(Shared, (hall, tx) => hall.depart(edit tx, id))
-      }
+      expect run_line(ann, "rejoin attic{i} {key}").ends_with("It's bo's turn.\n")
+      for id in [ann, bo] { hang_up(id) }
     }
   })
+}
+
+// Starts a game whose players then go. Returns the line that gets ann's seat back.
+fn empty_game(room: Str, exit: Exit = :disconnected) -> Text {
+  (ann, bo) = (newcomer(), newcomer())
+  key = word_after(run_line(ann, "join {room} ann"), "rejoin {room} ")
+  for line in ["join {room} bo", "start"] { _ = run_line(bo, line) }
+  for id in [ann, bo] {
+    if exit is :typed_leave { _ = run_line(id, "leave") }
+    hang_up(id)
+  }
+
+  "rejoin {room} {key}"
+}
+
+test "the 1,001st empty game drops the one that has been empty longest" with Shared = new() {
+  rejoins = List.filled_by(1000, i => empty_game("room{i}"))
+
+  // A game goes to the back of the line if someone returns, and out of it while they stay.
+  (passer, stayer) = (newcomer(), newcomer())
+  expect run_line(passer, rejoins[0]).starts_with("ann is back.")
+  hang_up(passer)
+  expect run_line(stayer, rejoins[1]).starts_with("ann is back.")
+  _ = empty_game("thousandth")
+
+  // Rooms that aren't kept push nothing out.
+  _ = empty_game("left", :typed_leave)
+  loner = newcomer()
+  _ = run_line(loner, "join lobby ann")
+  hang_up(loner)
+
+  _ = empty_game("onemore")
+  for i, rejoin in rejoins {
+    expect run_line(newcomer(), rejoin)
+      .starts_with(if i == 2 { "! No seat" } else { "ann is back." })
+  }
 }
 
 // ## Private wishes

@@ -243,13 +243,16 @@ test "one player can finish a game that the other has left, and then start anoth
 
 // ## Coming back
 
-// Starts a game for ann and bo, and returns the line that gets ann's seat back.
-fn start_game_with_key() -> Text {
+// Starts a game for ann and bo, and returns the lines that get their seats back.
+fn start_game_with_keys() -> (Text, Text) {
   key = word_after(send("ann", "join attic ann\n"), "rejoin attic ")
-  expect not send("bo", "join attic bo\nstart\n").contains(key)
+  bo = send("bo", "join attic bo\nstart\n")
+  expect not bo.contains(key)
   _ = receive("ann")
-  "rejoin attic {key}\n"
+  ("rejoin attic {key}\n", "rejoin attic {word_after(bo, "rejoin attic ")}\n")
 }
+
+fn start_game_with_key() -> Text { start_game_with_keys().0 }
 
 test "a player who was cut off finds the table as they left it" {
   with_server(() => {
@@ -401,6 +404,77 @@ test "when a slow player cranks just as two others skip, one turn is played" {
 test "help and rules say when a turn can be skipped" {
   with_server(() => {
     expect send("ann", each("help\n", "rules\n")).contains("turn has lasted five minutes")
+  })
+}
+
+// ## Empty games
+
+test "a game whose players are all cut off waits for them, with a fresh clock" {
+  with_server(() => {
+    (ann, bo) = start_game_with_keys()
+    _ = send("ann", "swap 1\n")
+    before = send("ann", "look\n")
+    for name in ["ann", "bo"] { close(name) }
+    _ = receive("cy")
+    expect send("cy", "rooms\n").starts_with("No room has a free seat.")
+    expect send("cy", "join attic cy\n") == "! That room has no free seat.\n"
+
+    wait(29m)
+    _ = receive("ann")
+    expect send("ann", ann) == "ann is back.\n{before}"
+    wait(10s)
+    expect send("bo", "{bo}skip\n").ends_with(too_soon("ann", "290 seconds"))
+  })
+}
+
+test "an empty game is gone after half an hour, or at once if everyone typed leave" {
+  with_server(() => {
+    rejoin = start_game_with_key()
+    if each(true, false) {
+      for name in ["ann", "bo"] { close(name) }
+      wait(31m)
+    } else {
+      for name in ["ann", "bo"] { _ = send(name, "leave\n") }
+    }
+
+    // Either command may be the first to find that it's gone.
+    is_key_first = each(true, false)
+    if is_key_first {
+      expect send("phone", rejoin).ends_with("! No seat is being kept for that key.\n")
+    }
+
+    expect send("cy", "join attic cy\n").ends_with("cy joins. In attic: cy.\n")
+    expect send("laptop", rejoin).ends_with("! No seat is being kept for that key.\n")
+  })
+}
+
+test "a game is kept if even one player went some other way than by leave" {
+  with_server(() => {
+    (ann, bo) = start_game_with_keys()
+    match each(0..4) {
+      0 => close("ann")
+      1 => _ = send("ann", "quit\n")
+      2 => _ = send("ann", "{" ".repeat(300)}\n")
+      else => _ = send("ann", "leave\n{ann}quit\n")
+    }
+
+    expect send("bo", "leave\n").ends_with("You leave the room.\n")
+    expect send("phone", ann).contains("ann is back.\n")
+    expect send("bo", bo).starts_with("bo is back.\n")
+  })
+}
+
+test "when the last player goes just as another returns and a stranger joins, the game stands" {
+  with_server(() => {
+    (ann, bo) = start_game_with_keys()
+    before = send("ann", "look\n")
+    close("ann")
+    lines: List<(Text, Text)> = [("bo", "leave\n"), ("ann", ann), ("cy", "join attic cy\n")]
+    replies = simulate(only: [], () => tasks.map(lines, ((name, line)) => send(name, line)))
+
+    expect replies[1].contains("ann is back.\n{before}")
+    expect replies[2].ends_with("! That room has no free seat.\n")
+    expect send("bo", bo).starts_with("bo is back.\n")
   })
 }
 

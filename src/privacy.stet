@@ -154,11 +154,13 @@ pub fn leave_hides_wishes(
   edit other: Room,
   owner: Size,
   visitor: VisitorId,
+  exit: Exit,
+  now: MonotonicTime,
 ) -> ProofOnly<Bool> fails nothing {
   proved require one.differs_only_in_wishes(other, owner)
   claim result
 
-  notices = one.leave(visitor)
-  twins = other.leave(visitor)
+  notices = one.leave(visitor, exit, now)
+  twins = other.leave(visitor, exit, now)
   proof_only(notices == twins and one.differs_only_in_wishes(other, owner))
 }

@@ -12,12 +12,16 @@ import ./screen
 import ./scroll { Notches, PaintRefusal }
 import ./show { Frame }
 
+// How a player goes. `quit` and a dropped line look the same from here.
+pub type Exit = typed_leave | disconnected
+
 // During a game, a seat is kept for a player who is away, and has no visitor. Whoever knows the key
 // can take the seat.
 data Seat {
   name: Name,
   key: Text,
   visitor: VisitorId?,
+  last_exit: Exit? = none,
   // The show that ended their game is still playing. A replay doesn't count.
   is_watching: Bool = false,
 }
@@ -27,6 +31,7 @@ pub type Room {
   seats: List<Seat> = [],  // During a game, these are in the same order as its players.
   game: Game? = none,
   turn_began: MonotonicTime = MonotonicTime.distant_past(),
+  last_departure: MonotonicTime = MonotonicTime.distant_past(),
   last_game: Game? = none,  // Kept for its show, until the next game starts.
   // The keys of the latest game's players, which outlast their seats.
   player_keys: List<Text> = [],
@@ -48,7 +53,7 @@ pub type Room {
     identical(@game, old @game) and identical(@last_game, old @last_game)
   }
   claim every method except [run, start] { @player_keys == old @player_keys }
-  claim every method except [run, start, play, skip] { @turn_began == old @turn_began }
+  claim every method except [run, start, play, skip, rejoin] { @turn_began == old @turn_began }
   claim every method except [join, rejoin, spend_allowance] { @allowances == old @allowances }
   // Nothing takes the show from a player who is still watching it.
   claim every method {
@@ -57,6 +62,9 @@ pub type Room {
 
 // How long a player who is here can keep the others waiting.
 const turn_time = 300s
+
+// How long an empty game waits for one of its players.
+const keep_time = 30m
 
 const no_game = Refusal { reason: "No game is being played. Type start to begin one." }
 
@@ -71,6 +79,20 @@ pub fn Room.new(name: Name) -> Room { Room { name } }
 
 pub fn Room.is_empty(self) -> Bool { @seats.all(seat => seat.visitor is none) }
 pub fn Room.has_free_seat(self) -> Bool { @game is none and @seats.size < max_players }
+
+// Nobody is here, and nobody is being waited for.
+pub fn Room.is_abandoned(self, now: MonotonicTime) -> Bool {
+  // A room is never given up with a player in it, or within 30 minutes of losing one who was cut
+  // off.
+  claim result
+    != (@visitors().any(visitor => visitor is not none)
+      or (@game is not none
+        and @seats.any(seat => seat.last_exit != :typed_leave)
+        and now - @last_departure < 30m))
+
+  have_all_left = @seats.all(seat => seat.last_exit == :typed_leave)
+  @is_empty() and (@game is none or have_all_left or now - @last_departure >= keep_time)
+}
 
 pub fn Room.roll_call(self) -> Text { "In {@name}: {@seats.map(seat => seat.name).join(", ")}.\n" }
 
@@ -130,7 +152,16 @@ pub fn Room.rejoin(edit self, visitor: VisitorId, seat: Size, now: MonotonicTime
   claim every index, other in old @seats { @seats[index].key == other.key }
   claim if fails { identical(self, old self) }
 
+  // Only the first player back to an empty game restarts the turn's clock.
+  claim @turn_began
+    == if succeeds and (old @seats).all(other => other.visitor is none) {
+      now
+    } else {
+      old @turn_began
+    }
+
   @spend_allowance(seat, now)
+  if @is_empty() { @turn_began = now }
   @seats[seat].visitor = visitor
   @seats[seat].is_watching = false  // The show was playing on their old connection.
   tell_each(@seats, _ => "{@seats[seat].name} is back.\n")
@@ -146,7 +177,7 @@ fn Room.spend_allowance(edit self, seat: Size, now: MonotonicTime) {
   @allowances[seat] = allowance
 }
 
-pub fn Room.leave(edit self, visitor: VisitorId) -> List<Notice> {
+pub fn Room.leave(edit self, visitor: VisitorId, exit: Exit, now: MonotonicTime) -> List<Notice> {
   // Nobody else loses their seat. During a game, the leaver's is kept, and they're away.
   claim every other in old @seats { other.visitor == visitor or @seats.has(other) }
   claim if @game is not none {
@@ -160,9 +191,12 @@ pub fn Room.leave(edit self, visitor: VisitorId) -> List<Notice> {
       == if @game is none {
         (old @seats)[..own] + (old @seats)[own + 1..]
       } else {
-        (old @seats).with_item_at(own, Seat { ..(old @seats)[own], visitor: none })
+        (old @seats).with_item_at(own, Seat { ..(old @seats)[own], visitor: none, last_exit: exit })
       }
 
+  claim @last_departure == now
+
+  @last_departure = now
   seat = @seat_of(visitor)
   name = @seats[seat].name
   if @game is none {
@@ -171,6 +205,7 @@ pub fn Room.leave(edit self, visitor: VisitorId) -> List<Notice> {
   }
 
   @seats[seat].visitor = none
+  @seats[seat].last_exit = exit
   tell_each(@seats, _ => away_notice(name))
 }
 
