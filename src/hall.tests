@@ -284,6 +284,114 @@ test "the 1,001st empty game drops the one that has been empty longest" with Sha
   }
 }
 
+// ## Against a model
+
+type Trio = Int where 0 <= it < 3
+type Presence = here | left | cut_off
+type Act = leave | hang_up | rejoin | swap | crank | skip | everyone_goes
+
+// These add up to each limit exactly, and to just under it. None is short enough for a rejoin to be
+// refused by `seat_pace`.
+table Pause  | length: Duration {
+  moment     | 100ms
+  near_turn  | 5m - 100ms
+  near_limit | 30m - 100ms
+}
+
+// One game's turns and absences, as README.md gives them.
+data Model {
+  players: [Presence; 3] = [:here; 3],
+  turns: Size = 0,
+  turn_age: Duration = 0s,
+  empty_for: Duration = 0s,
+}
+
+fn Model.is_empty(self) -> Bool { not @players.has(:here) }
+
+fn Model.is_gone(self) -> Bool {
+  @players.all(player => player is :left) or @empty_for >= 1800s
+}
+
+fn Model.end_turn(edit self) {
+  @turns += 1
+  @turn_age = 0s
+}
+
+// Returns how the reply to a player who is here begins.
+fn Model.skip(edit self, player: Trio) -> Text {
+  on_turn = @turns % 3
+  refusal = "It's p{on_turn}'s turn, and they're still here."
+  if player == on_turn { return refusal }
+  seconds = (300_000 - @turn_age.ms()).ceil_div(1000)
+  if @players[on_turn] is :here and seconds > 0 {
+    return "{refusal} You can skip them in {seconds} second{if seconds == 1 { "" } else { "s" }}."
+  }
+
+  @end_turn()
+  "\np{player} cranks 1 notch for p{on_turn}.\n"
+}
+
+// What each player would see of the table, without the reminder of who is away.
+fn Party.tables(self, keys: [Command]) -> List<Text> {
+  keys.map(key => "{@probe(key).text.cut_text("turn.\n").0}")
+}
+
+test "skipping and empty games follow a plain model" (steps: List<(Trio, Act, Pause)>) {
+  var party = Party(), model = Model {}
+  for player in 0..3 { party.take_step(player, :join(true)) }
+  party.take_step(0, :ask(:start))
+  keys = copy party.rejoins[..3]
+
+  for (player, act, pause) in steps {
+    (turns, tables) = (model.turns, party.tables(keys))
+    is_here = model.players[player] is :here
+    for reader in 0..3 { _ = party.read_mail(reader) }
+    match act {
+      :leave => if is_here {
+        party.take_step(player, :leave)
+        model.players[player] = :left
+      }
+      :hang_up | :everyone_goes => for other in 0..3 {
+        if other != player and act is :hang_up { continue }
+        party.take_step(other, :reconnect)
+        if model.players[other] is :here { model.players[other] = :cut_off }
+      }
+      :rejoin => {
+        // If they're here, this comes from a second connection, while the first is still open.
+        party.ids[player] = party.hall.arrive()
+        party.take_step(player, :rejoin(player))
+        if model.is_empty() { (model.turn_age, model.empty_for) = (0s, 0s) }
+        model.players[player] = :here
+      }
+      :swap => party.take_step(player, :ask(:move(:swap(0))))
+      :crank => {
+        party.take_step(player, :ask(:move(:crank(2))))
+        if is_here and player == model.turns % 3 { model.end_turn() }
+      }
+      :skip => if is_here {
+        reply = party.attempt(player, :in_room(:skip))
+        expected = model.skip(player)
+        expect if model.turns > turns { reply.starts_with(expected) } else { reply == expected }
+      }
+    }
+
+    _ = tasks.sleep(pause.length)
+    model.turn_age += pause.length
+    if model.is_empty() { model.empty_for += pause.length }
+    if model.turns == 24 { return }
+    if model.is_gone() {
+      expect keys.all(key => party.probe(key).cue is :hang_up)
+      return
+    }
+
+    expect party.tables(keys)[model.turns % 3]
+      .contains("Round {model.turns / 3 + 1} of 8. Your turn")
+    if model.turns == turns and not (act is :swap and player == turns % 3) {
+      expect party.tables(keys) == tables
+    }
+  }
+}
+
 // ## Private wishes
 
 type Owner = Int where 0 <= it < 3
