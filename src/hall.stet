@@ -107,6 +107,10 @@ pub fn Hall.run(edit self, edit tx: Tx, id: VisitorId, command: Command) fails R
     sender == id and command is :leave and exit is :typed_leave
   }
 
+  // A turn is timed by the real clock.
+  claim before Room.run(_, _, _, now) { last Clock.monotonic() returned time and now == time }
+  claim before Room.rejoin(_, _, _, now) { last Clock.monotonic() returned time and now == time }
+
   // A seat changes hands only for its key.
   claim before Room.rejoin(room, sender, seat, _) {
     sender == id and command is :rejoin(_, key) and room.seat_with_key(key) == seat
