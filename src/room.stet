@@ -54,6 +54,7 @@ pub type Room {
   }
   claim every method except [run, start] { @player_keys == old @player_keys }
   claim every method except [run, start, play, skip, rejoin] { @turn_began == old @turn_began }
+  claim every method except [leave] { @last_departure == old @last_departure }
   claim every method except [join, rejoin, spend_allowance] { @allowances == old @allowances }
   // Nothing takes the show from a player who is still watching it.
   claim every method {
@@ -82,8 +83,7 @@ pub fn Room.has_free_seat(self) -> Bool { @game is none and @seats.size < max_pl
 
 // Nobody is here, and nobody is being waited for.
 pub fn Room.is_abandoned(self, now: MonotonicTime) -> Bool {
-  // A room is never given up with a player in it, or within 30 minutes of losing one who was cut
-  // off.
+  // A room is kept while anyone is in it, and for 30 minutes more if a player was cut off mid-game.
   claim result
     != (@visitors().any(visitor => visitor is not none)
       or (@game is not none
