@@ -1,7 +1,7 @@
 # Notes
 
 ## Open questions about the spec
-None.
+- **Should one visitor be able to push out everyone's empty games?** They can. The limit of 1,000 is shared, and a script can start and drop that many games in a second. The alternative is a share for each address.
 
 ## Rules that must always hold
 1. My wish scores only when everything it names is visible in the window at once, and then it does score.
@@ -29,10 +29,8 @@ None.
 - `rooms` lists by name the 20 that have had a free seat the longest, and counts the rest. Anyone can join a room that has a free seat.
 - A key gets its seat until that's given up, which happens when its player is away and no game is being played. Taking a seat closes its earlier connection.
 - After that, the key of one of the last game's players gets its scores and winners and no seat, until a new game starts or the room is gone. Any other key is wrong, and closes the connection.
-- A room is gone once nobody is in it, unless it has an unfinished game. That's kept for 30 minutes from when its last player went, or not at all if every player last went by `leave`. `quit` counts as being cut off.
-- At most 1,000 empty games are kept, and one more drops the one that has been empty longest. `join` is refused there as in any game, and `rooms` omits them.
-- Once a turn has lasted 300 seconds, any other player may `skip` it, and its paints and swaps stand. Before then, a rival's `skip` is refused with the seconds left, rounded up. Nobody can skip their own turn, and nothing is skipped automatically.
-- A turn's clock restarts only when someone returns to an empty game.
+- A room is gone once nobody is in it, unless its unfinished game is being kept. Then `join` is refused as in any game, and `rooms` omits it. `quit` counts as being cut off, and not as `leave`.
+- A rival's `skip` before 300 seconds is refused with the seconds left, rounded up. Nobody can skip their own turn.
 - Any input stops the show for that viewer. `start` is refused until each player has finished or stopped the show that ended their game. A new game does stop a replay.
 - A connection is closed after 30 minutes of silence, a line of over 256 bytes, a minute of refusing output, or falling 64 KB behind.
 - After a burst of 100 lines, a connection's lines are run at 20 a second.

@@ -43,7 +43,7 @@ Once a turn has lasted five minutes, any other player may `skip` it, which crank
 
 If you're cut off, the `rejoin` line that you were given gets your seat back. Meanwhile the others can wait for you, or `skip` your turn at once. If the game has ended, that line tells you who won, for as long as the room has its show.
 
-An unfinished game is kept for 30 minutes after its last player goes, unless every player went by `leave`. The turn's five minutes start again when someone returns. The server keeps at most 1,000 empty games, and one more drops the one that has been empty longest.
+An unfinished game is kept for 30 minutes after its last player goes, unless every player last went by `leave`. The turn's five minutes start again when someone returns to it. The server keeps at most 1,000 empty games, and one more drops the one that has been empty longest.
 
 ## What's proved
 
@@ -58,18 +58,26 @@ The numbers are those of the rules in NOTES.md. The proofs are about calls that 
 5. **Private wishes.** During a game, what the room tells the others doesn't depend on your hand or your pile, except through the wishes that come true. That covers `look`, `paint`, `swap`, `crank` and `skip`, the refusals of those and of `start` and `show`, and leaving and rejoining, whoever does them. No scene of the show depends on them either. It's only tested for a game's first screen, replies between games, `join`, `rooms` and the hall's other replies. Nothing checks how long a reply takes.
 6. **Your own turn.**
    - A connection runs commands and reads mail only as the visitor that it arrived as, and each notice that's delivered goes into its own outbox and no other. That the hall passes on a room's notices unchanged is only tested.
-   - A move is played just as it was given, for its sender's own seat, and is accepted exactly when it's legal. While you're at the table and it's your turn, nobody else's command changes the game. A move that's refused changes nothing.
-   - `join` only adds a seat, `leave` empties only the sender's, and `rejoin` takes only the seat whose key was given. None of them changes another seat. When they're accepted, parsing a line, finding a visitor's room and keeping a key secret are only tested.
-7. **Players who drop out.** `skip` is accepted exactly when the player whose turn it is is away, and only cranks one notch for them. The bag never runs out. An outbox keeps each notice whole and in order, or else stops growing and is marked to hang up. Noticing that a player has gone, fallen silent or stopped reading is only tested. So is the rule that a rival's flood can't get you cut off.
+   - A move is played just as it was given, for its sender's own seat, and is accepted exactly when it's legal. While you're at the table and it's your turn, nobody else's command changes the game, except a `skip` once the turn has lasted five minutes. A move that's refused changes nothing.
+   - `join` only adds a seat, `leave` empties only the sender's, and `rejoin` takes only the seat whose key was given. None of them changes another seat. When they're accepted, parsing a line and finding a visitor's room are only tested.
+7. **Players who drop out or stall.**
+   - `skip` is accepted exactly when the player whose turn it is is away, or it comes from a rival and the turn has lasted five minutes. It only cranks one notch for them. The seconds that a refusal gives are only tested.
+   - The clock starts with each turn, and nothing restarts it but the first player back to an empty game.
+   - The bag never runs out. An outbox keeps each notice whole and in order, or else stops growing and is marked to hang up. Noticing that a player has gone, fallen silent or stopped reading is only tested. So is the rule that a rival's flood can't get you cut off.
 8. **The whole show.** When a game ends, everyone who is there is marked as watching. While anyone is, `start` is refused and the show can't change. Clearing that mark when a viewer's show ends is only tested.
+9. **Coming back.** Leaving and rejoining change no game and no key. A room counts as abandoned exactly when nobody is in it, and it has no unfinished game, or every player last went by `leave`, or the last went 30 minutes ago or more. That the hall drops just those rooms, and the longest-empty game beyond 1,000, is only tested. So is what a key gets once its game is over.
+10. **Keys.** A new seat's key is 16 fresh random bytes, in hex. That only its player is told it is only tested.
+11. **Names.** No two seats in a room have the same name.
 
 ## What's only tested
 
 Besides what's named above, that's the deal, the tray's variety, listing and removing rooms, pacing, and clients that act at the same time.
 
 - src/hall.tests runs the same commands in two halls that differ only in one player's deck, and compares all that the others read.
+- src/hall.tests also checks skipping and empty games against a plain model, and tries every key that was given out at each point in a game's life.
 - src/main.tests runs the server on a simulated network, and compares a whole show with the windows that its players saw.
 - test/crowd.py checks that listing 5,000 rooms doesn't hold up the built server, and src/hall.tests that no command's work grows with the number of rooms.
+- test/empty_games.py leaves 1,001 empty games on the built server, and comes back to each.
 - test/games.py plays whole games against the built server, and checks each window and score against a scroll of its own.
 
 That a visitor's room exists and has their seat is checked at run time, as are some indexes and sums. A command that failed such a check would change nothing, and would close its sender's connection.
