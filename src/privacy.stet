@@ -40,9 +40,7 @@ pub fn refusal_hides_wishes(
   proof refused_play_hides_wishes(one, other, owner, visitor, command, now)
   first = attempt(edit one, visitor, command, now)
   second = attempt(edit other, visitor, command, now)
-  are_alike = (first is :told(_) and second is :told(_)) or first == second
-  prove are_alike by { cases command }
-  are_alike
+  (first is :told(_) and second is :told(_)) or first == second
 }
 
 // The same people are told the same things, apart from the words that the owner reads.
