@@ -1,7 +1,7 @@
 # Notes
 
 ## Open questions about the spec
-- **Should one visitor be able to push out everyone's empty games?** They can. The limit of 1,000 is shared, and a script can start and drop that many games in a second. The alternative is a share for each address.
+None.
 
 ## Rules that must always hold
 1. My wish scores only when everything it names is visible in the window at once, and then it does score.
@@ -15,6 +15,9 @@
 9. Within the limits on empty games, my key gets my seat back with the table just as it stood, even if we were all cut off.
 10. Nobody can work out my key.
 11. No two players in a room share a name.
+12. A bot doesn't cheat. It makes only moves that a person in its seat could. Its choice, like a hint, depends only on that seat's hand and actions, its level, the tray and the scroll, and never on a rival's wishes, any pile or the bag.
+13. A bot or a hint never passes up points: no turn that its level allows scores more for that seat on that crank.
+14. A bot never holds up a game that someone is in, and never plays on in one that's empty.
 
 ## Other rules
 - Turns go in the order that players joined, and anyone in the room can start the game.
@@ -29,9 +32,13 @@
 - `rooms` lists by name the 20 that have had a free seat the longest, and counts the rest. Anyone can join a room that has a free seat.
 - A key gets its seat until that's given up, which happens when its player is away and no game is being played. Taking a seat closes its earlier connection.
 - After that, the key of one of the last game's players gets its scores and winners and no seat, until a new game starts or the room is gone. Any other key is wrong, and closes the connection.
-- A room is gone once nobody is in it, unless its unfinished game is being kept. Then `join` is refused as in any game, and `rooms` omits it. `quit` counts as being cut off, and not as `leave`.
+- A room is gone once no person is in it, unless its unfinished game is being kept. Then `join` is refused as in any game, and `rooms` omits it. `quit` counts as being cut off, and not as `leave`.
 - A rival's `skip` before 300 seconds is refused with the seconds left, rounded up. Nobody can skip their own turn.
+- A bot or a hint knows the whole scroll, including the panels that the plan marks `?`. It takes no account of what a crank scores for its rivals.
+- `hint` gets `Hints are only for games against bots.` whenever another person has a seat, even between games.
+- Anyone in a room can dismiss any of its bots, even during the show. During a game, `dismiss` is refused whoever it names.
+- `bot` and `dismiss` refuse a name that isn't 1 to 12 letters or digits as `join` does. `dismiss` without just one name gets `Give a bot's name, as in: dismiss rex`.
 - Any input stops the show for that viewer. `start` is refused until each player has finished or stopped the show that ended their game. A new game does stop a replay.
 - A connection is closed after 30 minutes of silence, a line of over 256 bytes, a minute of refusing output, or falling 64 KB behind.
 - After a burst of 100 lines, a connection's lines are run at 20 a second.
-- After a burst of 60, each seat can be joined or rejoined 10 times a second. A faster try is refused, which one connection alone can't cause.
+- After a burst of 60, each seat can be joined, rejoined or given to a bot 10 times a second. A faster try is refused, which one connection alone can't cause.
