@@ -1,21 +1,11 @@
 // These tests run the real main on a simulated network and clock.
 import tasks
 import server/scenarios { checkpoint, close, send_sigterm, wait, write_bytes }
+import ./clients { receive, send, wait_until, with_server }
 import ./fixtures { ending_in, word_after }
 import ./outbox { max_outbox_size }
 
 with scenarios
-
-fn with_server(scenario: fn()) {
-  scenarios.run(main, settings: ["--listen", "127.0.0.1:8090"], scenario)
-}
-
-// Sends text on the named connection, which stays open, and returns what arrives within a second.
-fn send(connection: Str, text: Str) -> Text {
-  write_bytes(connection, text, 1s).bytes().utf8_lossy()
-}
-
-fn receive(connection: Str) -> Text { send(connection, "") }
 
 test "a visitor is greeted, and can quit with either line ending" {
   with_server(() => {
@@ -125,7 +115,8 @@ fn start_game() -> (Text, Text) {
 
 test "a game needs two players, and takes no more once it has begun" {
   with_server(() => {
-    expect send("cy", "join barn cy\nstart\n").ends_with("! A game needs at least 2 players.\n")
+    expect send("cy", "join barn cy\nstart\n")
+      .ends_with("! A game needs at least 2 players. Add one with: bot rex easy\n")
     expect send("cy", "crank 1\n") == "! No game is being played. Type start to begin one.\n"
     _ = start_game()
     expect send("bo", "start\n") == "! A game is already being played.\n"
@@ -348,8 +339,6 @@ test "a player who is cut off as the game ends learns who won, and how to see th
 
 // ## Slow turns
 
-fn wait_until(time: MonotonicTime) { wait(time - Clock.monotonic()) }
-
 test "a turn can be skipped after five minutes, whatever its player has done in them" {
   with_server(() => {
     rejoin = start_game_with_key()
@@ -508,12 +497,14 @@ test "a flood on one seat keeps nobody out of another, and its own only for a mo
   })
 }
 
-type Noise = join | rejoin | leave | start | skip | swap | crank | show
+type Noise = join | rejoin | leave | bot | dismiss | start | skip | swap | crank | show
 
 fn Noise.line(self, name: Str, rejoin: Str) -> Text {
   match self {
     :join => "join attic {name}\n"
     :rejoin => rejoin
+    :bot => "bot longestname2 hard\n"
+    :dismiss => "dismiss longestname2\n"
     :swap | :crank => "{@name} 1\n"
     else => "{@name}\n"
   }

@@ -1,4 +1,5 @@
 // The lines that a client sends.
+import ./bot { Level }
 import ./player { Slot, hand_size }
 import ./scenery { Layer, Scenery }
 import ./scroll { Notches }
@@ -8,7 +9,14 @@ pub type Name = Text
 
 pub type Move = paint(scenery: Scenery, layer: Layer, ahead: Int) | swap(Slot) | crank(Notches)
 
-pub type RoomCommand = start | look | skip | show | move(Move)
+pub type RoomCommand =
+  | add_bot(name: Name, level: Level)
+  | dismiss(Name)
+  | start
+  | look
+  | skip
+  | show
+  | move(Move)
 
 pub type Command =
   | nothing
@@ -24,6 +32,7 @@ pub type Command =
 // Why a line was turned down, in the words that its sender reads.
 pub data Refusal { reason: Text }
 
+const bot_usage = Refusal { reason: "Give a name and a level, as in: bot rex easy" }
 const paint_usage = Refusal { reason: "Give a tile, a layer and a panel, as in: paint tree near 2" }
 const swap_usage = Refusal { reason: "Give the number of one of your wishes, as in: swap 2" }
 const crank_usage = Refusal { reason: "The scroll only winds forward: crank 1, 2 or 3." }
@@ -44,6 +53,13 @@ pub fn parse(line: [u8]) -> Command fails Refusal {
       reason: "Give the room, and the key that you got when you joined.",
     }
     ["leave"] => :leave
+    ["bot", name, word] => {
+      level = Level.from_name(word) else fail bot_usage
+      :in_room(:add_bot(parse_name(name), level))
+    }
+    ["bot", ..] => fail bot_usage
+    ["dismiss", name] => :in_room(:dismiss(parse_name(name)))
+    ["dismiss", ..] => fail Refusal { reason: "Give a bot's name, as in: dismiss rex" }
     ["start"] => :in_room(:start)
     ["look"] => :in_room(:look)
     ["skip"] => :in_room(:skip)

@@ -4,6 +4,7 @@ part privacy, proofs/privacy
 import codec
 import rate_limit { Bucket, BucketLimit }
 import sha256
+import ./bot { Level }
 import ./deal
 import ./game { Game, MoveRefusal, max_players, min_players }
 import ./outbox { Notice, VisitorId }
@@ -15,15 +16,29 @@ import ./show { Frame }
 // How a player goes. `quit` and a dropped line look the same from here.
 pub type Exit = typed_leave | disconnected
 
-// During a game, a seat is kept for a player who is away, and has no visitor. Whoever knows the key
-// can take the seat.
+// Whoever knows a person's key can take their seat.
+type Holder = person(key: Text) | bot(Level)
+
+// During a game, a seat is kept for a person who is away, and has no visitor. A bot's never has
+// one.
 data Seat {
   name: Name,
-  key: Text,
+  holder: Holder,
   visitor: VisitorId?,
   last_exit: Exit? = none,
   // The show that ended their game is still playing. A replay doesn't count.
   is_watching: Bool = false,
+}
+
+fn Seat.is_bot(self) -> Bool { @holder is :bot(_) }
+fn Seat.is_away(self) -> Bool { @visitor is none and not @is_bot() }
+
+fn Seat.key(self) -> Text? {
+  if @holder is :person(key) { key } else { none }
+}
+
+fn Seat.title(self) -> Text {
+  if @holder is :bot(level) { "{@name} ({level.name} bot)" } else { @name }
 }
 
 pub type Room {
@@ -45,6 +60,10 @@ pub type Room {
   claim every index, seat in @seats {
     every earlier in 0..index { @seats[earlier].name != seat.name }
   }
+  // Nobody sits in a bot's seat, and a bot never holds up a new game by watching the show.
+  claim every seat in @seats {
+    if seat.is_bot() { seat.visitor is none and not seat.is_watching }
+  }
   // A game is put away for the show as soon as it's over, and there's no show during a game.
   claim if @game is some(game) { not game.is_over() and @last_game is none }
   claim every method { @name == old @name }
@@ -55,7 +74,9 @@ pub type Room {
   claim every method except [run, start] { @player_keys == old @player_keys }
   claim every method except [run, start, play, skip, rejoin] { @turn_began == old @turn_began }
   claim every method except [leave] { @last_departure == old @last_departure }
-  claim every method except [join, rejoin, spend_allowance] { @allowances == old @allowances }
+  claim every method except [run, join, add_seat, rejoin, spend_allowance] {
+    @allowances == old @allowances
+  }
   // Nothing takes the show from a player who is still watching it.
   claim every method {
     if (old self).has_audience() and old @game is none { identical(@last_game, old @last_game) }
@@ -68,6 +89,7 @@ const turn_time = 300s
 const keep_time = 30m
 
 const no_game = Refusal { reason: "No game is being played. Type start to begin one." }
+const game_in_play = Refusal { reason: "A game is already being played." }
 
 // Everyone hears of each coming and going, and a new connection starts at a fresh pace. So seats
 // are paced too, or a flood could overflow a player's outbox. One connection alone never reaches
@@ -78,23 +100,27 @@ pub fn Room.new(name: Name) -> Room { Room { name } }
 
 // ## Seats
 
+// Bots aren't company.
 pub fn Room.is_empty(self) -> Bool { @seats.all(seat => seat.visitor is none) }
+
 pub fn Room.has_free_seat(self) -> Bool { @game is none and @seats.size < max_players }
 
 // Nobody is here, and nobody is being waited for.
 pub fn Room.is_abandoned(self, now: MonotonicTime) -> Bool {
-  // A room is kept while anyone is in it, and for 30 minutes more if a player was cut off mid-game.
+  // A room is kept while anyone is in it, and for 30 minutes more if a person was cut off mid-game.
   claim result
     != (@visitors().any(visitor => visitor is not none)
       or (@game is not none
-        and @seats.any(seat => seat.last_exit != :typed_leave)
+        and @seats.any(seat => seat.holder is :person(_) and seat.last_exit != :typed_leave)
         and now - @last_departure < 30m))
 
-  have_all_left = @seats.all(seat => seat.last_exit == :typed_leave)
+  have_all_left = @seats.all(seat => seat.is_bot() or seat.last_exit == :typed_leave)
   @is_empty() and (@game is none or have_all_left or now - @last_departure >= keep_time)
 }
 
-pub fn Room.roll_call(self) -> Text { "In {@name}: {@seats.map(seat => seat.name).join(", ")}.\n" }
+pub fn Room.roll_call(self) -> Text {
+  "In {@name}: {@seats.map(seat => seat.title()).join(", ")}.\n"
+}
 
 // Who is in each seat.
 spec fn Room.visitors(self) -> [VisitorId?] { @seats.map(seat => seat.visitor) }
@@ -107,29 +133,49 @@ pub fn Room.join(edit self, visitor: VisitorId, name: Name, now: MonotonicTime) 
 
   // The new seat's key is 16 fresh random bytes, so nothing else can give it away.
   claim if succeeds {
-    last Random.bytes(16) returned bytes and @seats[@seats.size - 1].key == codec.hex(bytes)
+    last Random.bytes(16) returned bytes and @seats[@seats.size - 1].key() == codec.hex(bytes)
   }
 
   claim (old @seats).is_prefix_of(@seats)
   claim if fails { identical(self, old self) }
 
+  key = codec.hex(Random.bytes(16))
+  [Notice { to: visitor, text: "To come back mid-game: rejoin {@name} {key}\n" }]
+    + @add_seat(Seat { name, holder: :person(key), visitor }, now)
+}
+
+fn Room.add_seat(edit self, seat: Seat, now: MonotonicTime) -> List<Notice> {
+  require not seat.is_bot() or (seat.visitor is none and not seat.is_watching)
+
   if not @has_free_seat() { fail Refusal { reason: "That room has no free seat." } }
-  if @seats.any(seat => seat.name == name) {
+  if @seats.any(other => other.name == seat.name) {
     fail Refusal { reason: "Someone in that room has that name." }
   }
 
   @spend_allowance(@seats.size, now)
-  key = codec.hex(Random.bytes(16))
-  @seats.push(Seat { name, key, visitor })
+  @seats.push(seat)
   hint = if @seats.size >= min_players { "Type start when everyone is here.\n" } else { "" }
-  [Notice { to: visitor, text: "To come back mid-game: rejoin {@name} {key}\n" }]
-    + tell_each(@seats, _ => "{name} joins. {@roll_call()}{hint}")
+  tell_each(@seats, _ => "{seat.name} joins. {@roll_call()}{hint}")
+}
+
+fn Room.remove_seat(edit self, seat: Size) -> List<Notice> {
+  require @game is none
+
+  name = @seats.remove(seat).name
+  tell_each(@seats, _ => "{name} leaves. {@roll_call()}")
+}
+
+fn Room.dismiss(edit self, name: Name) -> List<Notice> {
+  if @game is not none { fail game_in_play }
+  seat = @seats.find_where(seat => seat.is_bot() and seat.name == name)
+    else fail Refusal { reason: "No bot here has that name." }
+  @remove_seat(seat)
 }
 
 pub fn Room.seat_with_key(self, key: Str) -> Size? {
-  claim result == @seats.find_where(seat => seat.key == key)
+  claim result == @seats.find_where(seat => seat.key() is some(own) and own == key)
 
-  @seats.find_where(seat => sha256.constant_time_eq(seat.key, key))
+  @seats.find_where(seat => seat.holder is :person(own) and sha256.constant_time_eq(own, key))
 }
 
 // What one of the last game's players is told once their seat has been given up.
@@ -144,12 +190,13 @@ pub fn Room.result_for(self, key: Str) -> Text? {
 pub fn Room.visitor_in(self, seat: Size) -> VisitorId? { @seats[seat].visitor }
 
 pub fn Room.rejoin(edit self, visitor: VisitorId, seat: Size, now: MonotonicTime) -> List<Notice> {
+  require not @seats[seat].is_bot()
   claim if succeeds {
     @visitors() == (old self).visitors().with_item_at(seat, visitor)
   }
 
   claim every index, other in old @seats { index == seat or @seats[index] == other }
-  claim every index, other in old @seats { @seats[index].key == other.key }
+  claim every index, other in old @seats { @seats[index].holder == other.holder }
   claim if fails { identical(self, old self) }
 
   // Only the first player back to an empty game restarts the turn's clock.
@@ -198,15 +245,11 @@ pub fn Room.leave(edit self, visitor: VisitorId, exit: Exit, now: MonotonicTime)
 
   @last_departure = now
   seat = @seat_of(visitor)
-  name = @seats[seat].name
-  if @game is none {
-    _ = @seats.remove(seat)
-    return tell_each(@seats, _ => "{name} leaves. {@roll_call()}")
-  }
+  if @game is none { return @remove_seat(seat) }
 
   @seats[seat].visitor = none
   @seats[seat].last_exit = exit
-  tell_each(@seats, _ => away_notice(name))
+  tell_each(@seats, _ => away_notice(@seats[seat].name))
 }
 
 fn away_notice(name: Name) -> Text {
@@ -246,10 +289,11 @@ pub fn Room.run(
   }
 
   // A player who is away can't hold up the game, and one who is here can only for five minutes.
+  // A bot can't be skipped.
   claim if command is :skip {
     succeeds
       == (old @game is some(before) and match (old @seats)[before.seat_on_turn()].visitor {
-        none => true
+        none => (old @seats)[before.seat_on_turn()].holder is :person(_)
         some(player) => player != visitor and now - old @turn_began >= 5m
       })
   }
@@ -266,10 +310,30 @@ pub fn Room.run(
 
   // Only a new game changes whose keys will get its result.
   claim @player_keys
-    == if succeeds and command is :start { @seats.map(seat => seat.key) } else { old @player_keys }
+    == if succeeds and command is :start {
+      @seats.filter_map(seat => seat.key())
+    } else {
+      old @player_keys
+    }
+
+  // A bot is seated last, and only a bot is dismissed. Neither happens during a game.
+  claim if succeeds and command is :add_bot(name, level) {
+    old @game is none and @seats == old @seats + [Seat { name, holder: :bot(level), visitor: none }]
+  } else {
+    @allowances == old @allowances
+  }
+
+  claim if succeeds and command is :dismiss(name) {
+    old @game is none
+      and (old @seats).find_where(seat => seat.name == name) is some(index)
+      and (old @seats)[index].holder is :bot(_)
+      and @seats == (old @seats).without(index)
+  }
 
   seat = @seat_of(visitor)
   match command {
+    :add_bot(name, level) => @add_seat(Seat { name, holder: :bot(level), visitor: none }, now)
+    :dismiss(name) => @dismiss(name)
     :start => @start(seat, now)
     :look => [Notice { to: visitor, text: @look(seat) }]
     :skip => @skip(seat, now)
@@ -278,8 +342,8 @@ pub fn Room.run(
   }
 }
 
-// A visitor may make any move for their own seat, or crank one notch for a rival who is away or
-// has had five minutes.
+// A visitor may make any move for their own seat, or crank one notch for another person who is
+// away or has had five minutes.
 spec fn Room.play_for(self, visitor: VisitorId, command: RoomCommand, now: MonotonicTime) -> Play? {
   own = try @visitors().find(visitor)
   on_turn = (try @game).seat_on_turn()
@@ -287,7 +351,11 @@ spec fn Room.play_for(self, visitor: VisitorId, command: RoomCommand, now: Monot
   is_stalling = player is none or (player != visitor and now - @turn_began >= 5m)
   match command {
     :move(move) => Play { mover: own, move }
-    :skip if is_stalling => Play { mover: on_turn, move: :crank(1), skipper: own }
+    :skip if is_stalling and @seats[on_turn].holder is :person(_) => Play {
+      mover: on_turn,
+      move: :crank(1),
+      skipper: own,
+    }
     else => none
   }
 }
@@ -310,8 +378,8 @@ fn after_play(game: Game, play: Play) -> Game? {
 }
 
 // This is the room `before` once a command's play has been made and announced. If that ends the
-// game, it's kept for the show. Those who are here watch it, and only the others' seats are given
-// up.
+// game, it's kept for the show. The people who are here watch it, and only those who are away
+// lose their seats.
 spec fn Room.has_played(
   self,
   before: Room,
@@ -330,18 +398,21 @@ spec fn Room.has_played(
     and if after.is_over() {
       @game is none
         and identical(@last_game, after)
-        and @seats == before.seats
-          .filter(seat => seat.visitor is not none)
-          .map(seat => Seat { ..seat, is_watching: true })
+        and @seats
+          == before.seats
+            .filter(seat => seat.visitor is not none or seat.holder is :bot(_))
+            .map(seat => Seat { ..seat, is_watching: seat.visitor is not none })
     } else {
       identical(@game, after) and @seats == before.seats
     }
 }
 
 fn Room.start(edit self, starter: Size, now: MonotonicTime) -> List<Notice> {
-  if @game is not none { fail Refusal { reason: "A game is already being played." } }
+  if @game is not none { fail game_in_play }
   if @seats.size < min_players {
-    fail Refusal { reason: "A game needs at least {min_players} players." }
+    fail Refusal {
+      reason: "A game needs at least {min_players} players. Add one with: bot rex easy",
+    }
   }
 
   if @seats.first_where(seat => seat.is_watching) is some(viewer) {
@@ -351,7 +422,7 @@ fn Room.start(edit self, starter: Size, now: MonotonicTime) -> List<Notice> {
   @game = deal.new_game(@seats.map(seat => seat.name))
   @turn_began = now
   @last_game = none
-  @player_keys = @seats.map(seat => seat.key)
+  @player_keys = @seats.filter_map(seat => seat.key())
   tell_each(@seats, seat => "{@seats[starter].name} starts the game.\n{@look(seat)}")
 }
 
@@ -362,7 +433,7 @@ fn Room.look(self, seat: Size) -> Text {
 
 fn table_and_prompt(seats: [Seat], game: Game, reader: Size) -> Text {
   next = seats[game.seat_on_turn()]
-  reminder = if next.visitor is none { away_notice(next.name) } else { "" }
+  reminder = if next.is_away() { away_notice(next.name) } else { "" }
   screen.table_for(game, reader) + screen.prompt(game, reader) + reminder
 }
 
@@ -378,8 +449,8 @@ fn Room.play(edit self, play: Play, now: MonotonicTime) -> List<Notice> {
   notices = announce(@seats, game, play)
   if game.is_over() {
     @last_game = @game.take()
-    @seats.retain(seat => seat.visitor is not none)
-    @seats = @seats.map(seat => Seat { ..seat, is_watching: true })
+    @seats.retain(seat => not seat.is_away())
+    @seats = @seats.map(seat => Seat { ..seat, is_watching: seat.visitor is not none })
   }
 
   notices
@@ -389,9 +460,12 @@ fn Room.skip(edit self, skipper: Size, now: MonotonicTime) -> List<Notice> {
   game = @game else fail no_game
   seat = game.seat_on_turn()
   Seat { name, visitor, .. } = @seats[seat]
-  if visitor is not none {
+  if not @seats[seat].is_away() {
     still_here = "It's {name}'s turn, and they're still here."
-    if visitor == @seats[skipper].visitor { fail Refusal { reason: still_here } }
+    if @seats[seat].is_bot() or visitor == @seats[skipper].visitor {
+      fail Refusal { reason: still_here }
+    }
+
     time_left = turn_time - (now - @turn_began)
     if time_left > 0s {
       wait = time_left.round_up(1s).seconds().with_noun("second", "seconds")
