@@ -1,9 +1,30 @@
 // Helpers for the tests that run the real main on a simulated network and clock.
+import random
 import server/scenarios { wait, write_bytes }
 import ./main
 
-pub fn with_server(scenario: fn()) {
-  scenarios.run(main.main, settings: ["--listen", "127.0.0.1:8090"], scenario)
+const settings: [Str] = ["--listen", "127.0.0.1:8090"]
+
+pub fn with_server(scenario: fn()) { scenarios.run(main.main, settings: settings, scenario) }
+
+// Gives these seeds to the first game's shuffles: each seat's deck in turn, and then the bag.
+pub fn with_deal(seeds: [u64], scenario: fn()) {
+  scenarios.run(() => stacked_main(seeds), settings: settings, scenario)
+}
+
+fn stacked_main(seeds: [u64]) -> u8 {
+  with Random = Stacker { seeds } { main.main() }
+}
+
+shared type Stacker { seeds: List<u64>, rng: random.Rng = random.new(0) }
+
+Stacker is Random {
+  forward below
+
+  fn bytes(edit self, count: Int) -> List<u8> {
+    if count == 8 and not @seeds.is_empty() { return @seeds.remove(0).le_bytes() }
+    List.filled_by(count, _ => u8(@rng.below(256)))
+  }
 }
 
 // Sends text on the named connection, which stays open, and returns what arrives within a second.

@@ -11,6 +11,7 @@ import ./show { Frame }
 const max_rooms_listed = 20
 const max_empty_games = 1000
 const mail_added = tasks.Notify.new()
+pub const bot_queued = tasks.Notify.new()
 
 pub shared port Shared = SharedState<Hall>
 
@@ -22,6 +23,7 @@ pub type Hall {
   rooms: Table<Name, Room> = Table(),
   open_rooms: KeyQueue<Name> = KeyQueue(),   // Those with a free seat, longest open first.
   empty_games: KeyQueue<Name> = KeyQueue(),  // Longest empty first.
+  bot_turns: KeyQueue<Name> = KeyQueue(),    // Those where a bot is to play, soonest first.
   arrivals: Int = 0,
 }
   claim every method { @arrivals >= old @arrivals }
@@ -31,6 +33,7 @@ fn Hall.visit_tables(edit self, edit pass: shared_state.Visitor) {
   @rooms.visit(edit pass)
   @open_rooms.visit(edit pass)
   @empty_games.visit(edit pass)
+  @bot_turns.visit(edit pass)
 }
 
 pub fn new() -> SharedState<Hall> { shared_state.new(Hall {}, Hall.visit_tables) }
@@ -50,7 +53,10 @@ pub fn Hall.arrive(edit self) -> VisitorId {
 pub fn Hall.depart(edit self, edit tx: Tx, id: VisitorId) {
   claim before Room.leave(_, leaver, exit, _) { leaver == id and exit is :disconnected }
 
-  if @visitors.at(id).room is some(room) { @deliver(edit tx, @leave(id, room, :disconnected)) }
+  if @visitors.at(id).room is some(room) {
+    @deliver(edit tx, @leave(edit tx, id, room, :disconnected))
+  }
+
   @visitors.remove(id)
 }
 
@@ -130,13 +136,14 @@ pub fn Hall.run(edit self, edit tx: Tx, id: VisitorId, command: Command) fails R
       @relist(room)
       news
     }
-    :rejoin(room, key) => @rejoin(id, room, key)
-    :leave =>
-      @leave(id, @room_of(id), :typed_leave) + [Notice { to: id, text: "You leave the room.\n" }]
+    :rejoin(room, key) => @rejoin(edit tx, id, room, key)
+    :leave => @leave(edit tx, id, @room_of(id), :typed_leave)
+      + [Notice { to: id, text: "You leave the room.\n" }]
     :in_room(request) => {
       room = @room_of(id)
       news = @rooms.at_to_edit(room).run(id, request, Clock.monotonic())
       @relist(room)
+      @requeue_bot(edit tx, room)
       news
     }
   }
@@ -175,7 +182,7 @@ fn Hall.check_unseated(self, id: VisitorId) {
   }
 }
 
-fn Hall.rejoin(edit self, id: VisitorId, room: Name, key: Str) -> List<Notice> {
+fn Hall.rejoin(edit self, edit tx: Tx, id: VisitorId, room: Name, key: Str) -> List<Notice> {
   @check_unseated(id)
   @drop_if_abandoned(room)
   seat = @rooms.get(room)?.seat_with_key(key) else {
@@ -196,12 +203,15 @@ fn Hall.rejoin(edit self, id: VisitorId, room: Name, key: Str) -> List<Notice> {
 
   @visitors.at_to_edit(id).room = room
   @empty_games.remove(room)
-  notices + @rooms.at_to_edit(room).rejoin(id, seat, Clock.monotonic())
+  notices.append(@rooms.at_to_edit(room).rejoin(id, seat, Clock.monotonic()))
+  @requeue_bot(edit tx, room)
+  notices
 }
 
-fn Hall.leave(edit self, id: VisitorId, room: Name, exit: Exit) -> List<Notice> {
+fn Hall.leave(edit self, edit tx: Tx, id: VisitorId, room: Name, exit: Exit) -> List<Notice> {
   @visitors.at_to_edit(id).room = none
   notices = @rooms.at_to_edit(room).leave(id, exit, Clock.monotonic())
+  @requeue_bot(edit tx, room)
   if @rooms.at(room).is_empty() { @empty_games.push_back(room) }
   @drop_if_abandoned(room)
   if @empty_games.size() > max_empty_games and @empty_games.first() is some(oldest) {
@@ -221,4 +231,35 @@ fn Hall.drop_if_abandoned(edit self, room: Name) {
 fn Hall.drop(edit self, room: Name) {
   @rooms.remove(room)
   @empty_games.remove(room)
+}
+
+// ## Bots
+
+// Call this after anything that may begin a turn, or empty a game or bring someone back to it.
+// Every bot waits as long, so the order in which they're queued is the order in which they're due.
+fn Hall.requeue_bot(edit self, edit tx: Tx, room: Name) {
+  if @rooms.at(room).bot_due() is none {
+    @bot_turns.remove(room)
+  } else if not @bot_turns.has(room) {
+    @bot_turns.push_back(room)
+    tx.wake_all(bot_queued)
+  }
+}
+
+pub fn Hall.next_bot_due(self) -> MonotonicTime? { @rooms.at(try @bot_turns.first()).bot_due() }
+
+// Returns the first room in line if its bot is due, and moves it to the back.
+pub fn Hall.call_next_bot(edit self, now: MonotonicTime) -> Name? {
+  if now < (try @next_bot_due()) { return none }
+  room = try @bot_turns.pop_front()
+  @bot_turns.push_back(room)
+  room
+}
+
+pub fn Hall.play_bot(edit self, edit tx: Tx, room: Name) {
+  claim before Room.play_bot(_, now) { last Clock.monotonic() returned time and now == time }
+
+  @deliver(edit tx, @rooms.at_to_edit(room).play_bot(Clock.monotonic()))
+  @relist(room)
+  @requeue_bot(edit tx, room)
 }

@@ -6,6 +6,7 @@ import cli
 import net
 import tasks
 import server/listener
+import ./autoplay
 import ./hall { Hall, Shared }
 import ./room { Room }
 import ./talk
@@ -20,6 +21,7 @@ claim never uses Room.run except [Hall.run]
 claim never uses Room.join except [Hall.run]
 claim never uses Room.rejoin except [Hall.run]
 claim never uses Room.leave except [Hall.run, Hall.depart]
+claim never uses Room.play_bot except [Hall.play_bot]
 
 // The exit code is 2 for a bad option, and 1 for any other failure.
 fn main() {
@@ -32,6 +34,7 @@ fn main() {
       port => Console.line("listening on {address.line_with_port(port)}"),
       connection => talk.handle_connection(edit connection),
       talk.send_goodbye,
+      background: autoplay.play_bots,
     )
     if not has_listened { tasks.quit(1) }
   }

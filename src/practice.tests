@@ -1,7 +1,7 @@
 // Games with bots, on the real main with a simulated network and clock.
 import tasks
-import server/scenarios { close, wait, write_bytes }
-import ./clients { receive, send, with_server }
+import server/scenarios { checkpoint, close, send_sigterm, wait, write_bytes }
+import ./clients { receive, send, wait_until, with_deal, with_server }
 import ./fixtures { word_after }
 import ./outbox { max_outbox_size }
 
@@ -92,5 +92,186 @@ test "bots are paced as joins are, so a flood of them in every seat can't fill m
     news = write_bytes("ann", "", 1s)
     expect news.bytes().size < max_outbox_size and not news.is_closed()
     expect receive("p04").contains("! That seat is changing hands too fast.")
+  })
+}
+
+// ## A bot's turn
+
+// Seeds, found by search, and the hand or the tray that each deals.
+const pine_shelter_home: u64 = 2814
+const neighbors_ridge_woods: u64 = 9094
+const tree_house_sun_tree_rain: u64 = 865
+const sun_house_rain_hill_sun: u64 = 494
+
+// Starts a game against rex, and ends ann's turn. Returns when rex's began.
+fn pass_to_rex(level: Str) -> MonotonicTime {
+  _ = send("ann", "bot rex {level}\nstart\n")
+  began = Clock.monotonic()
+  expect send("ann", "crank 1\n").ends_with("It's rex's turn.\n")
+  began
+}
+
+// Returns what arrives at this time, once it has checked that nothing came sooner.
+fn receive_at(connection: Str, time: MonotonicTime) -> Text {
+  expect write_bytes(connection, "", time - 10ms - Clock.monotonic()).bytes() == ""
+  write_bytes(connection, "", 20ms).bytes().utf8_lossy()
+}
+
+test "a bot plays its best turn after two seconds, whatever is typed meanwhile" {
+  with_deal([each(1, 2, 3), pine_shelter_home, tree_house_sun_tree_rain], () => {
+    _ = sit_down()
+    level = each("easy", "hard")
+    began = pass_to_rex(level)
+    wait_until(began + 1s)
+    expect send("ann", "skip\n") == "! It's rex's turn, and they're still here.\n"
+    expect send("ann", "crank 1\n") == "! It isn't your turn.\n"
+    expect send("ann", "dismiss rex\n") == "! A game is already being played.\n"
+    expect send("ann", "bot max easy\n") == "! That room has no free seat.\n"
+    _ = write_bytes("ann", "lo", 0s)
+
+    turn = receive_at("ann", began + 2s)
+    table = send("ann", "ok\n")
+    expect table.contains("* rex +2 Long Way Home:") and table.contains("Your turn")
+    if level == "hard" {
+      expect turn
+        == "rex paints tree on near 1.\nrex paints rain on near 2.\n\nrex cranks 2 notches.\n{table}"
+      expect table.contains("* rex +2 Shelter:") and table.contains(", rex 4\n")
+    } else {
+      expect turn == "rex paints rain on near 1.\n\nrex cranks 1 notch.\n{table}"
+      expect table.contains(", rex 2\n")
+    }
+  })
+}
+
+test "a bot that can't score paints what it wishes for on the far layer" {
+  with_deal([each(1, 2, 3), neighbors_ridge_woods, sun_house_rain_hill_sun], () => {
+    _ = sit_down()
+    (level, second_paint) = each(("easy", ""), ("hard", "rex paints hill on far 3.\n"))
+    expect receive_at("ann", pass_to_rex(level) + 2s)
+      .starts_with("rex paints house on far 2.\n{second_paint}\nrex cranks 1 notch.\n")
+  })
+}
+
+test "a bot waits in an empty game, and plays once, two seconds after someone returns" {
+  with_server(() => {
+    rejoin = sit_down()
+    began = pass_to_rex("hard")
+    before = send("ann", "look\n")
+    wait_until(began + 1s)
+    if each(true, false) { close("ann") } else { _ = send("ann", "quit\n") }
+
+    wait(10m)
+    _ = receive("phone")
+    returned = Clock.monotonic()
+    expect send("phone", rejoin) == "ann is back.\n{before}"
+    expect receive_at("phone", returned + 2s).count("rex cranks") == 1
+    wait(10s)
+    expect send("phone", "leave\n") == "You leave the room.\n"
+    expect send("phone", rejoin) == "! No seat is being kept for that key.\n"
+  })
+}
+
+test "a return restarts a bot's two seconds only if the game was empty" {
+  with_server(() => {
+    rejoin = sit_down()
+    _ = receive("phone")
+    began = pass_to_rex("easy")
+    was_empty = each(true, false)
+    if was_empty { close("ann") }
+    wait_until(began + 1500ms)
+    _ = send("phone", rejoin)
+    expect receive_at("phone", began + if was_empty { 3500ms } else { 2s }).count("rex cranks") == 1
+  })
+}
+
+test "a bot can go first, and plays once however many are watching" {
+  with_server(() => {
+    _ = send("ann", "join attic ann\nbot rex easy\n")
+    _ = send("bo", "join attic bo\n")
+    expect send("ann", "leave\njoin attic ann\n").contains("In attic: rex (easy bot), bo, ann.\n")
+    started = Clock.monotonic()
+    _ = send("ann", "start\n")
+    _ = receive("bo")
+    expect receive_at("ann", started + 2s).count("rex cranks") == 1
+    wait(10s)
+    expect receive("bo").count("rex cranks") == 1
+
+    close("ann")
+    _ = send("bo", "crank 1\n")
+    wait(10m)
+    expect receive("bo") == ""
+    skipped = Clock.monotonic()
+    expect send("bo", "skip\n").ends_with("It's rex's turn.\n")
+    expect receive_at("bo", skipped + 2s).count("rex cranks") == 1
+  })
+}
+
+test "four bots play in order, end the game for the whole show, and stay for the next" {
+  with_server(() => {
+    _ = send("ann", "join attic ann\nbot b1 easy\nbot b2 hard\nbot b3 hard\nbot b4 hard\nstart\n")
+    var heard = ""
+    for _ in 0..5 {
+      cranked = Clock.monotonic()
+      heard.add(send("ann", "crank 1\n"))
+      for number in 1..=4 {
+        turn = receive_at("ann", cranked + 2s * number)
+        expect turn.count(" cranks ") == 1 and turn.contains("b{number} cranks ")
+        heard.add(turn)
+      }
+    }
+
+    expect heard.ends_with("Press Enter to stop it.\n") and not heard.contains(" is away")
+    wait(3m)
+    show = receive("ann")
+    scenes = word_after(show, "Scene 1 of ").to_int() else panic("the scenes are counted")
+    expect show.count("Scene ") == scenes and show.contains("~ The End ~")
+    captions = show.lines().filter(line => line.starts_with("* b"))
+    expect not captions.is_empty()
+      and captions == heard.lines().filter(line => line.starts_with("* b"))
+    expect send("ann", "start\n").contains("Scores: ann 0, b1 0, b2 0, b3 0, b4 0\n")
+  })
+}
+
+test "a room is offered again when a bot ends its game, without those who are away" {
+  with_server(() => {
+    _ = sit_down()
+    key = word_after(send("bo", "join attic bo\nbot rex hard\nstart\nquit\n"), "rejoin attic ")
+    for _ in 0..8 {
+      _ = send("ann", "crank 1\nskip\n")
+      wait(2s)
+    }
+
+    expect send("cy", "rooms\n").ends_with("\nIn attic: ann, rex (hard bot).\n")
+    expect send("cy", "rejoin attic {key}\n").starts_with("That game is over.\n")
+  })
+}
+
+test "each room's bot keeps its own time, even if its person has stopped reading" {
+  with_server(() => {
+    for name in ["ann", "bo", "cy"] { _ = send(name, "join {name} {name}\nbot rex hard\n") }
+    _ = send("di", "join ann di\nstart\n")
+    _ = receive("ann")
+    began = Clock.monotonic()
+    _ = write_bytes("ann", "crank 1\n" + "look\n".repeat(200), 0s)
+    _ = receive("di")
+    for index, name in ["bo", "cy"] {
+      wait_until(began + 500ms * (index + 1))
+      _ = send(name, "start\ncrank 1\n")
+    }
+
+    _ = send("bo", "leave\n")
+    expect receive_at("di", began + 2s).contains("rex cranks")
+    expect receive_at("cy", began + 3s).contains("rex cranks")
+  })
+}
+
+test "a shutdown doesn't wait for a bot" {
+  with_server(() => {
+    _ = sit_down()
+    _ = pass_to_rex("easy")
+    since = checkpoint()
+    send_sigterm()
+    expect since.exit_codes() == [0]
+    expect receive("ann") == "! The server is shutting down.\n"
   })
 }

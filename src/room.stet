@@ -4,7 +4,7 @@ part privacy, proofs/privacy
 import codec
 import rate_limit { Bucket, BucketLimit }
 import sha256
-import ./bot { Level }
+import ./bot { Level, Turn }
 import ./deal
 import ./game { Game, MoveRefusal, max_players, min_players }
 import ./outbox { Notice, VisitorId }
@@ -68,11 +68,13 @@ pub type Room {
   claim if @game is some(game) { not game.is_over() and @last_game is none }
   claim every method { @name == old @name }
   // Coming and going never changes a game or its show.
-  claim every method except [run, start, play, skip] {
+  claim every method except [run, start, play, skip, play_bot] {
     identical(@game, old @game) and identical(@last_game, old @last_game)
   }
   claim every method except [run, start] { @player_keys == old @player_keys }
-  claim every method except [run, start, play, skip, rejoin] { @turn_began == old @turn_began }
+  claim every method except [run, start, play, skip, play_bot, rejoin] {
+    @turn_began == old @turn_began
+  }
   claim every method except [leave] { @last_departure == old @last_departure }
   claim every method except [run, join, add_seat, rejoin, spend_allowance] {
     @allowances == old @allowances
@@ -84,6 +86,9 @@ pub type Room {
 
 // How long a player who is here can keep the others waiting.
 const turn_time = 300s
+
+// How long a bot waits before it plays.
+const bot_delay = 2s
 
 // How long an empty game waits for one of its players.
 const keep_time = 30m
@@ -587,4 +592,32 @@ table explain_paint(refusal: PaintRefusal) -> Str {
   :entered_window  => "That panel has already entered the window."
   :out_of_reach    => "You can only reach the six panels ahead of the window."
   :already_painted => "That panel is already painted."
+}
+
+// ## Bots
+
+// When the bot whose turn it is will play. It waits for as long as the game is empty.
+pub fn Room.bot_due(self) -> MonotonicTime? {
+  is_playing = @seats[(try @game).seat_on_turn()].is_bot() and not @is_empty()
+  if is_playing { @turn_began + bot_delay } else { none }
+}
+
+// Plays a bot's whole turn, if one is due.
+pub fn Room.play_bot(edit self, now: MonotonicTime) -> List<Notice> {
+  game = @game else return []
+  mover = game.seat_on_turn()
+  :bot(level) = @seats[mover].holder else return []
+  if not (@bot_due() is some(due) and now >= due) { return [] }
+
+  var notices = List<Notice>()
+  for move in moves_of(bot.choose_turn(game, level)) {
+    notices.append(@play(Play { mover, move }, now) catch _ { panic("a bot's moves are legal") })
+  }
+
+  notices
+}
+
+fn moves_of(turn: Turn) -> List<Move> {
+  turn.strokes.map(stroke => Move.paint(stroke.scenery, stroke.layer, stroke.ahead))
+    + [Move.crank(turn.notches)]
 }
