@@ -38,7 +38,7 @@ test "a bot is seated and dismissed as a person joins and leaves" {
 
     expect send("ann", "dismiss\n") == "! Give a bot's name, as in: dismiss rex\n"
     expect send("ann", "dismiss rex\n") == "rex leaves. In attic: ann.\n"
-    for line in ["bot rex easy\n", "dismiss rex\n"] {
+    for line in ["bot rex easy\n", "dismiss rex\n", "hint\n"] {
       expect send("cy", line) == "! First sit down, with: join ROOM NAME\n"
     }
   })
@@ -100,6 +100,8 @@ test "bots are paced as joins are, so a flood of them in every seat can't fill m
 // Seeds, found by search, and the hand or the tray that each deals.
 const pine_shelter_home: u64 = 2814
 const neighbors_ridge_woods: u64 = 9094
+const neighbors_moors_rainbow: u64 = 25156
+const house_house_tree_hill_tree: u64 = 292
 const tree_house_sun_tree_rain: u64 = 865
 const sun_house_rain_hill_sun: u64 = 494
 
@@ -124,7 +126,7 @@ test "a bot plays its best turn after two seconds, whatever is typed meanwhile" 
     began = pass_to_rex(level)
     wait_until(began + 1s)
     expect send("ann", "skip\n") == "! It's rex's turn, and they're still here.\n"
-    expect send("ann", "crank 1\n") == "! It isn't your turn.\n"
+    for line in ["hint\n", "crank 1\n"] { expect send("ann", line) == "! It isn't your turn.\n" }
     expect send("ann", "dismiss rex\n") == "! A game is already being played.\n"
     expect send("ann", "bot max easy\n") == "! That room has no free seat.\n"
     _ = write_bytes("ann", "lo", 0s)
@@ -228,6 +230,7 @@ test "four bots play in order, end the game for the whole show, and stay for the
     captions = show.lines().filter(line => line.starts_with("* b"))
     expect not captions.is_empty()
       and captions == heard.lines().filter(line => line.starts_with("* b"))
+    expect send("ann", "hint\n") == "! No game is being played. Type start to begin one.\n"
     expect send("ann", "start\n").contains("Scores: ann 0, b1 0, b2 0, b3 0, b4 0\n")
   })
 }
@@ -273,5 +276,37 @@ test "a shutdown doesn't wait for a bot" {
     send_sigterm()
     expect since.exit_codes() == [0]
     expect receive("ann") == "! The server is shutting down.\n"
+  })
+}
+
+// ## Hints
+
+test "a hint is a hard bot's turn with the actions that I have left, and changes nothing" {
+  with_deal([neighbors_moors_rainbow, each(1, 2, 3), house_house_tree_hill_tree], () => {
+    _ = send("ann", "join attic ann\nbot rex easy\nstart\n")
+    before = send("ann", "look\n")
+    expect send("ann", "hint\n")
+      == "Hint: paint house near 1, paint house near 2, crank 1 (2 points).\n"
+    expect send("ann", "look\n") == before
+    _ = send("ann", "paint house near 4\n")
+    expect send("ann", "hint\n") == "Hint: paint house near 3, crank 2 (2 points).\n"
+    _ = send("ann", "paint hill far 6\n")
+    expect send("ann", "hint\n") == "Hint: crank 1 (0 points).\n"
+  })
+}
+
+test "there are no hints while another person has a seat, even one who is away" {
+  with_server(() => {
+    refusal = "! Hints are only for games against bots.\n"
+    _ = send("ann", "join attic ann\nbot rex easy\n")
+    expect send("bo", "join attic bo\nhint\n").ends_with(refusal)
+    _ = send("ann", "leave\njoin attic ann\nstart\n")
+    wait(2s)
+    for name in ["ann", "bo"] { _ = receive(name) }
+    for name in ["ann", "bo"] { expect send(name, "hint\n") == refusal }
+    if each(true, false) { close("ann") } else { _ = send("ann", "leave\n") }
+    expect receive("bo").starts_with("ann is away.")
+    expect send("bo", "hint\n") == refusal
+    expect send("bo", "crank 1\n").starts_with("\nbo cranks 1 notch.\n")
   })
 }

@@ -14,6 +14,7 @@ pub type RoomCommand =
   | dismiss(Name)
   | start
   | look
+  | hint
   | skip
   | show
   | move(Move)
@@ -62,6 +63,7 @@ pub fn parse(line: [u8]) -> Command fails Refusal {
     ["dismiss", ..] => fail Refusal { reason: "Give a bot's name, as in: dismiss rex" }
     ["start"] => :in_room(:start)
     ["look"] => :in_room(:look)
+    ["hint"] => :in_room(:hint)
     ["skip"] => :in_room(:skip)
     ["show"] => :in_room(:show)
     ["paint", ..] => :in_room(:move(parse_paint(words[1..]) else fail paint_usage))

@@ -273,7 +273,7 @@ pub fn Room.run(
   command: RoomCommand,
   now: MonotonicTime,
 ) -> List<Notice> fails Refusal {
-  claim if fails or command is :look | :show { identical(self, old self) }
+  claim if fails or command is :look | :hint | :show { identical(self, old self) }
 
   // While I'm at the table and it's my turn, nothing that anyone else sends changes the room,
   // except a skip once I've had five minutes.
@@ -341,6 +341,7 @@ pub fn Room.run(
     :dismiss(name) => @dismiss(name)
     :start => @start(seat, now)
     :look => [Notice { to: visitor, text: @look(seat) }]
+    :hint => [Notice { to: visitor, text: @hint(seat) }]
     :skip => @skip(seat, now)
     :show => [@replay(visitor)]
     :move(move) => @play(Play { mover: seat, move }, now)
@@ -434,6 +435,16 @@ fn Room.start(edit self, starter: Size, now: MonotonicTime) -> List<Notice> {
 fn Room.look(self, seat: Size) -> Text {
   game = @game else return @roll_call()
   table_and_prompt(@seats, game, seat)
+}
+
+fn Room.hint(self, seat: Size) -> Text {
+  if any other, rival in @seats { other != seat and not rival.is_bot() } {
+    fail Refusal { reason: "Hints are only for games against bots." }
+  }
+
+  game = @game else fail no_game
+  if seat != game.seat_on_turn() { fail Refusal { reason: explain_move(:not_your_turn) } }
+  screen.hint(bot.choose_turn(game, :hard))
 }
 
 fn table_and_prompt(seats: [Seat], game: Game, reader: Size) -> Text {

@@ -1,4 +1,5 @@
 // What a player reads during a game.
+import ./bot { Turn }
 import ./game { Game }
 import ./picture
 import ./player { Player, Standing }
@@ -96,6 +97,16 @@ pub fn prompt(game: Game, seat: Size) -> Text {
   } else {
     "{round} Your turn: paint or swap ({game.actions_left} left), then crank 1, 2 or 3.\n"
   }
+}
+
+// Words a turn as the commands that would play it. This is for its player's own eyes only.
+pub fn hint(turn: Turn) -> Text {
+  var text = "Hint: "
+  for stroke in turn.strokes {
+    text.add("paint {stroke.scenery.name} {stroke.layer.name} {stroke.ahead}, ")
+  }
+
+  "{text}crank {turn.notches} ({turn.points} points).\n"
 }
 
 // The table doesn't depend on a rival's wishes.
