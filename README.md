@@ -43,7 +43,21 @@ Once a turn has lasted five minutes, any other player may `skip` it, which crank
 
 If you're cut off, the `rejoin` line that you were given gets your seat back. Meanwhile the others can wait for you, or `skip` your turn at once. If the game has ended, that line tells you who won, for as long as the room has its show.
 
-An unfinished game is kept for 30 minutes after its last player goes, unless every player last went by `leave`. The turn's five minutes start again when someone returns to it. The server keeps at most 1,000 empty games, and one more drops the one that has been empty longest. Everyone shares that limit, so one visitor who starts and drops enough games can push all the others out.
+An unfinished game is kept for 30 minutes after its last person goes, unless every person last went by `leave`. The turn's five minutes start again when someone returns to it. The server keeps at most 1,000 empty games, and one more drops the one that has been empty longest. Everyone shares that limit, so one visitor who starts and drops enough games can push all the others out.
+
+## Bots and hints
+
+You can practice alone against bots, or fill a table with them.
+
+| Command | What it does |
+|-|-|
+| `bot rex easy`, `bot rex hard` | Seats a bot next in turn order. It stays from one game to the next. |
+| `dismiss rex` | Removes a bot, between games. |
+| `hint` | On your turn, if all your rivals are bots: gives the turn that a hard bot would take with your wishes and remaining actions, and what it would score. |
+
+A bot plays its whole turn two seconds after that begins. It has secret wishes as you do, and never sees yours, any pile or the bag. It never swaps or skips. An easy bot paints at most one tile a turn, and a hard bot two. It takes the turn that scores it the most on that crank, with the fewest paints and then the fewest notches. If nothing scores, it paints the tiles that its wishes name on the first blank far panels, and cranks 1.
+
+Bots aren't company: a room with only bots is empty. They don't move in an empty game, and the two seconds start again when someone returns.
 
 ## What's proved
 
@@ -87,7 +101,8 @@ That a visitor's room exists and has their seat is checked at run time, as are s
 | In src/ | Job |
 |-|-|
 | scenery, scroll, pattern, wishes, player, game, deal | The rules, and the shuffle |
+| bot | Choosing a turn, for a bot or a hint |
 | picture, screen, show, guide | What players see |
 | protocol, room, hall, outbox | Commands, seats, and who is told what |
-| main, talk | The listener, and each connection's loop |
+| main, talk, autoplay | The listener, each connection's loop, and the task that plays the bots |
 | privacy, proofs/ | The proof that wishes stay private, and lemmas |

@@ -4,11 +4,14 @@ pub const commands: Str = """
   rules                   how to play
   rooms                   list the rooms that have a free seat
   join ROOM NAME          sit down in a room, which is made if it's new
+  bot NAME LEVEL          seat an easy or hard bot, as in: bot rex easy
+  dismiss NAME            remove a bot, between games
   start                   begin a game for the 2 to 5 players in the room
   look                    see the table again
   paint TILE LAYER PANEL  paint ahead of the window, as in: paint tree near 2
   swap WISH               give up a wish for a new one, as in: swap 3
   crank NOTCHES           wind on by 1, 2 or 3 notches, and end your turn
+  hint                    see your best turn, if all your rivals are bots
   skip                    crank one notch for a rival who is away, or whose
                           turn has lasted five minutes
   show                    watch the last game's show again
@@ -39,5 +42,10 @@ pub const rules: Str = """
   other player may skip it. That cranks one notch, and paints and swaps stand.
 
   After the last round, the highest score wins, and the whole show is played.
+
+  Bots can fill the table. Each has secret wishes, and plays two seconds into
+  its turn for the most points that it can get on that crank. An easy bot paints
+  at most one tile a turn, and a hard bot two. If all your rivals are bots, hint
+  gives the turn that a hard bot would take in your place.
 
   """

@@ -310,3 +310,10 @@ test "there are no hints while another person has a seat, even one who is away" 
     expect send("bo", "crank 1\n").starts_with("\nbo cranks 1 notch.\n")
   })
 }
+
+test "help and rules explain bots and hints" {
+  with_server(() => {
+    text = send("ann", each("help\n", "rules\n"))
+    expect ["easy", "hard bot", "hint"].all(word => text.contains(word))
+  })
+}
