@@ -1,4 +1,6 @@
 import random
+import sim
+import ./autoplay
 import ./fixtures { ending_in, word_after }
 import ./outbox { max_outbox_size }
 import ./protocol { RoomCommand }
@@ -86,6 +88,7 @@ test "whatever visitors do, only empty games are left once they've all gone" (
 
   for id in party.ids { party.hall.depart(edit tx, id) }
   expect party.hall.visitors.is_empty() and party.hall.open_rooms.is_empty()
+  expect party.hall.bot_turns.is_empty()
   expect party.hall.rooms.keys().sorted() == party.hall.empty_games.keys().sorted()
 
   _ = tasks.sleep(30m)
@@ -240,7 +243,7 @@ test "no command's work grows with the crowd in other rooms" with Shared = new()
       (ann, bo) = (newcomer(), newcomer())
       key = word_after(run_line(ann, "join attic{i} ann"), "rejoin attic{i} ")
       _ = run_line(bo, "join attic{i} bo")
-      tour = "help,rules,rooms,show,start,look,paint hill far 1,swap 1,crank 1,skip,leave"
+      tour = "help,rules,rooms,show,bot rex easy,dismiss rex,start,look,hint,paint hill far 1,swap 1,crank 1,skip,leave"
       for line in tour.split(',') { _ = run_line(ann, line) }
       expect run_line(ann, "rejoin attic{i} {key}").ends_with("It's bo's turn.\n")
       for id in [ann, bo] { hang_up(id) }
@@ -392,6 +395,97 @@ test "skipping and empty games follow a plain model" (steps: List<(Trio, Act, Pa
   }
 }
 
+// ## Bots
+
+// Each of two rooms has two people and two bots: guests 0 and 1 are in room0, and 2 and 3 in room1.
+type Deed = crank | skip | hint | hang_up | rejoin | pause
+
+// One such game, as README.md gives it. The people have seats 0 and 3.
+data BotModel { is_here: [Bool; 2] = [true; 2], turns: Size = 0, turn_age: Duration = 0s }
+
+fn BotModel.is_over(self) -> Bool { @turns == 24 }
+
+fn BotModel.end_turn(edit self) {
+  @turns += 1
+  @turn_age = 0s
+}
+
+fn BotModel.pass_time(edit self, time: Duration) {
+  @turn_age = if @is_here.has(true) { @turn_age + time } else { 0s }
+  if @turns % 4 is 1 | 2 and @turn_age >= 2s { @end_turn() }
+}
+
+test "bots in two rooms keep time as a plain model does, as people come and go" (
+  deeds: [(Guest, Deed); 60],
+) {
+  var party = Party(), models = [BotModel {}; 2], tx = Tx.for_test()
+  for guest in 0..4 {
+    room: Name = "room{guest / 2}"
+    reply = party.attempt(guest, :join(room, "p{guest}"))
+    party.rejoins[guest] = :rejoin(room, word_after(reply, "rejoin {room} "))
+    lines = if guest % 2 == 0 { "bot b1 easy,bot b2 hard" } else { "start" }
+    for line in lines.split(',') { _ = party.attempt(guest, protocol.parse(line)) }
+  }
+
+  for (guest, deed) in deeds {
+    edit model = models[guest / 2]
+    (own, rival) = (guest % 2, 1 - guest % 2)
+    match deed {
+      :crank => {
+        party.take_step(guest, :ask(:move(:crank(1))))
+        if model.is_here[own] and model.turns % 4 == 3 * own { model.end_turn() }
+      }
+      :skip => {
+        party.take_step(guest, :ask(:skip))
+        is_rival_away = model.is_here[own] and not model.is_here[rival]
+        if is_rival_away and model.turns % 4 == 3 * rival { model.end_turn() }
+      }
+      :hint => party.take_step(guest, :ask(:hint))
+      :hang_up => {
+        party.take_step(guest, :reconnect)
+        model.is_here[own] = false
+      }
+      :rejoin => {
+        party.take_step(guest, :rejoin(guest))
+        model.is_here[own] = true
+      }
+      :pause => {}
+    }
+
+    _ = tasks.sleep(1s)
+    while party.hall.call_next_bot(Clock.monotonic()) is some(room) {
+      party.hall.play_bot(edit tx, room)
+    }
+
+    for reader in 0..4 { _ = party.read_mail(reader) }
+    for index, edit game in models {
+      game.pass_time(1s)
+      if game.is_over() { return }
+      prompt = ["Your turn", "It's b1", "It's b2", "It's p"][game.turns % 4]
+      expect party.probe(party.rejoins[2 * index]).text
+        .contains("Round {game.turns / 4 + 1} of 6. {prompt}")
+    }
+  }
+}
+
+test "a bot's turn that panics holds up no other room, and is tried again" with Shared = new() {
+  sim.allow_panics(20)
+  (ann, bo) = (newcomer(), newcomer())
+  for id in [ann, bo] {
+    lines = "join room{Int(id)} me,bot rex hard,start,crank 1"
+    for line in lines.split(',') { _ = run_line(id, line) }
+  }
+
+  // With no outbox for ann, her bot's turn can't be delivered.
+  shared_state.change(Shared, (hall, _) => hall.visitors.remove(ann))
+  _ = tasks.within(3s, autoplay.play_bots)
+  expect run_line(bo, "").count("rex cranks") == 1
+
+  shared_state.change(Shared, (hall, _) => hall.visitors.put(ann, Visitor {}))
+  _ = tasks.within(3s, autoplay.play_bots)
+  expect run_line(ann, "").count("rex cranks") == 1
+}
+
 // ## Private wishes
 
 type Owner = Int where 0 <= it < 3
@@ -455,6 +549,7 @@ test "my wishes stay private through every command, on each turn and after the g
     for guest in 0..4 {
       tour: List<Step> = [
         :ask(:look),
+        :ask(:hint),
         :ask(:move(:swap(1))),
         :ask(:skip),
         :ask(:show),
