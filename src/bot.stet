@@ -39,6 +39,14 @@ fn Outlook.new(game: Game, level: Level) -> Outlook {
 // Chooses for the player whose turn it is.
 pub fn choose_turn(game: Game, level: Level) -> Turn { Outlook(game, level).best_turn() }
 
+// Nothing else in a game has any effect on the choice.
+pub proof fn choice_is_fair(one: Game, other: Game, level: Level) {
+  require one.players[one.seat_on_turn()].hand == other.players[other.seat_on_turn()].hand
+  require one.actions_left == other.actions_left, one.tray == other.tray
+  require identical(one.scroll, other.scroll)
+  claim choose_turn(one, level) == choose_turn(other, level)
+}
+
 // A tie goes to the turn that's tried first.
 fn Outlook.best_turn(self) -> Turn {
   var best = Turn { strokes: @groundwork(), notches: 1, points: 0 }

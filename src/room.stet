@@ -335,6 +335,19 @@ pub fn Room.run(
       and @seats == (old @seats).without(index)
   }
 
+  // A hint is given just when it's my turn and all my rivals are bots. It's a hard bot's turn, and
+  // only I read it.
+  claim if command is :hint {
+    succeeds
+      == (@game is some(game)
+        and @visitors().find(visitor) == game.seat_on_turn()
+        and every index, seat in @seats { index == game.seat_on_turn() or seat.holder is :bot(_) })
+  }
+
+  claim if succeeds and command is :hint and @game is some(game) {
+    result == [Notice { to: visitor, text: screen.hint(bot.choose_turn(game, :hard)) }]
+  }
+
   seat = @seat_of(visitor)
   match command {
     :add_bot(name, level) => @add_seat(Seat { name, holder: :bot(level), visitor: none }, now)
@@ -438,13 +451,17 @@ fn Room.look(self, seat: Size) -> Text {
 }
 
 fn Room.hint(self, seat: Size) -> Text {
-  if any other, rival in @seats { other != seat and not rival.is_bot() } {
+  if not are_rivals_bots(@seats, seat) {
     fail Refusal { reason: "Hints are only for games against bots." }
   }
 
   game = @game else fail no_game
   if seat != game.seat_on_turn() { fail Refusal { reason: explain_move(:not_your_turn) } }
   screen.hint(bot.choose_turn(game, :hard))
+}
+
+fn are_rivals_bots(seats: [Seat], own: Size) -> Bool {
+  every index, seat in seats { index == own or seat.is_bot() }
 }
 
 fn table_and_prompt(seats: [Seat], game: Game, reader: Size) -> Text {

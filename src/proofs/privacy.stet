@@ -45,6 +45,17 @@ proof fn look_hides_wishes(one: Room, other: Room, owner: Size, seat: Size) {
   }
 }
 
+proof fn choice_hides_wishes(one: Room, other: Room, owner: Size, level: Level) {
+  require one.differs_only_in_wishes(other, owner)
+  claim if one.game is some(game) and other.game is some(twin) and game.seat_on_turn() != owner {
+    bot.choose_turn(game, level) == bot.choose_turn(twin, level)
+  }
+
+  if one.game is some(game) and other.game is some(twin) and game.seat_on_turn() != owner {
+    bot.choice_is_fair(game, twin, level)
+  }
+}
+
 proof fn play_hides_wishes(one: Game, other: Game, owner: Size, play: Play) {
   require one.differs_only_in_wishes(other, owner)
   claim if after_play(one, play) is some(game) and after_play(other, play) is some(twin) {
