@@ -118,6 +118,44 @@ pub fn reply_hides_wishes(
   )
 }
 
+// The same goes for a bot's turn. If the bot is the owner, the moves that it chooses may differ,
+// and they're all that it gives away.
+pub fn bot_hides_wishes(
+  edit one: Room,
+  edit other: Room,
+  owner: Size,
+  now: MonotonicTime,
+) -> ProofOnly<Bool> fails nothing {
+  proved require one.differs_only_in_wishes(other, owner)
+  claim result
+
+  (moves, twin_moves) = (one.bots_moves(), other.bots_moves())
+  proof {
+    if one.level_on_turn() is some(level) { choice_hides_wishes(one, other, owner, level) }
+  }
+
+  if moves != twin_moves { return proof_only(one.game?.seat_on_turn() == owner) }
+  proof {
+    if one.game is some(game) and other.game is some(twin) {
+      moves_hide_wishes(one.seats, game, twin, owner, moves)
+    }
+  }
+
+  owners_visitor = one.seats[owner].visitor
+  notices = one.play_bot(now)
+  twins = other.play_bot(now)
+  proof_only(
+    one.has_scored_otherwise(other, owner)
+      or (read_alike(notices, twins, owners_visitor) and one.is_still_twin_of(other, owner))
+  )
+}
+
+fn Room.bots_moves(self) -> List<Move> {
+  game = @game else return []
+  :bot(level) = @seats[game.seat_on_turn()].holder else return []
+  moves_of(bot.choose_turn(game, level))
+}
+
 fn attempt_rejoin(edit room: Room, visitor: VisitorId, seat: Size, now: MonotonicTime) -> Outcome {
   :told(room.rejoin(visitor, seat, now) catch refusal { return :refused(refusal) })
 }

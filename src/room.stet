@@ -68,11 +68,11 @@ pub type Room {
   claim if @game is some(game) { not game.is_over() and @last_game is none }
   claim every method { @name == old @name }
   // Coming and going never changes a game or its show.
-  claim every method except [run, start, play, skip, play_bot] {
+  claim every method except [run, start, play, skip, play_bot, play_turn] {
     identical(@game, old @game) and identical(@last_game, old @last_game)
   }
   claim every method except [run, start] { @player_keys == old @player_keys }
-  claim every method except [run, start, play, skip, play_bot, rejoin] {
+  claim every method except [run, start, play, skip, play_bot, play_turn, rejoin] {
     @turn_began == old @turn_began
   }
   claim every method except [leave] { @last_departure == old @last_departure }
@@ -396,9 +396,7 @@ fn after_play(game: Game, play: Play) -> Game? {
   after
 }
 
-// This is the room `before` once a command's play has been made and announced. If that ends the
-// game, it's kept for the show. The people who are here watch it, and only those who are away
-// lose their seats.
+// This is the room `before` once a command's play has been made and announced.
 spec fn Room.has_played(
   self,
   before: Room,
@@ -414,16 +412,22 @@ spec fn Room.has_played(
     and after_play(game, play) is some(after)
     and announce(before.seats, after, play) returns _
     and notices == announce(before.seats, after, play)
-    and if after.is_over() {
-      @game is none
-        and identical(@last_game, after)
-        and @seats
-          == before.seats
-            .filter(seat => seat.visitor is not none or seat.holder is :bot(_))
-            .map(seat => Seat { ..seat, is_watching: seat.visitor is not none })
-    } else {
-      identical(@game, after) and @seats == before.seats
-    }
+    and @has_reached(after, before.seats)
+}
+
+// Play has reached this point. If that ends the game, it's kept for the show. The people who are
+// here watch it, and only those who are away lose their seats.
+spec fn Room.has_reached(self, after: Game, seats: [Seat]) -> Bool {
+  if after.is_over() {
+    @game is none
+      and identical(@last_game, after)
+      and @seats
+        == seats
+          .filter(seat => seat.visitor is not none or seat.holder is :bot(_))
+          .map(seat => Seat { ..seat, is_watching: seat.visitor is not none })
+  } else {
+    identical(@game, after) and @seats == seats
+  }
 }
 
 fn Room.start(edit self, starter: Size, now: MonotonicTime) -> List<Notice> {
@@ -475,6 +479,12 @@ data Play { mover: Size, move: Move, skipper: Size? = none }
 
 fn Room.play(edit self, play: Play, now: MonotonicTime) -> List<Notice> {
   claim if old @game is some(before) and fails refusal { refusal_of(before, play) == refusal }
+  claim if succeeds {
+    old @game is some(before)
+      and after_play(before, play) is some(after)
+      and announcement(old @seats, after, play) == result
+      and @has_reached(after, old @seats)
+  }
 
   edit game = @game else fail no_game
   make_move(edit game, play.mover, play.move)
@@ -626,26 +636,107 @@ table explain_paint(refusal: PaintRefusal) -> Str {
 
 // When the bot whose turn it is will play. It waits for as long as the game is empty.
 pub fn Room.bot_due(self) -> MonotonicTime? {
+  claim (result is not none) == (@level_on_turn() is not none and @has_company())
+  claim if result is some(due) { due == @turn_began + 2s }
+
   is_playing = @seats[(try @game).seat_on_turn()].is_bot() and not @is_empty()
   if is_playing { @turn_began + bot_delay } else { none }
 }
 
+spec fn Room.has_company(self) -> Bool { @visitors().any(visitor => visitor is not none) }
+
+spec fn Room.level_on_turn(self) -> Level? {
+  if @seats[(try @game).seat_on_turn()].holder is :bot(level) { level } else { none }
+}
+
 // Plays a bot's whole turn, if one is due.
 pub fn Room.play_bot(edit self, now: MonotonicTime) -> List<Notice> {
+  spec is_due = (old self).has_company() and now >= old @turn_began + 2s
+
+  // Nothing happens early, in an empty game, or on a person's turn.
+  claim if not is_due or (old self).level_on_turn() is none {
+    identical(self, old self) and result.size == 0
+  }
+
+  // Otherwise the moves that the bot chose are made and announced just as a person's are.
+  claim if is_due and old @game is some(before) and (old self).level_on_turn() is some(level) {
+    played_out(old @seats, before, moves_of(bot.choose_turn(before, level))) is some((after, told))
+      and result == told
+      and @has_reached(after, old @seats)
+  }
+
+  // That ends one turn, and starts the next one's clock.
+  claim if is_due and old @game is some(before) and (old self).level_on_turn() is not none {
+    @latest_game()?.turns_taken == before.turns_taken + 1 and @turn_began == now
+  }
+
   game = @game else return []
-  mover = game.seat_on_turn()
-  :bot(level) = @seats[mover].holder else return []
+  :bot(level) = @seats[game.seat_on_turn()].holder else return []
   if not (@bot_due() is some(due) and now >= due) { return [] }
 
+  @play_turn(moves_of(bot.choose_turn(game, level)), now) catch _ {
+    panic("a bot's moves are legal")
+  }
+}
+
+fn Room.play_turn(edit self, moves: [Move], now: MonotonicTime) -> List<Notice> {
+  proved require is_paints_and_crank(moves)
+  claim if succeeds and old @game is some(before) {
+    played_out(old @seats, before, moves) is some((after, told))
+      and result == told
+      and @has_reached(after, old @seats)
+      and after.turns_taken == before.turns_taken + 1
+      and @turn_began == now
+  }
+
+  game = @game else fail no_game
+  mover = game.seat_on_turn()
   var notices = List<Notice>()
-  for move in moves_of(bot.choose_turn(game, level)) {
-    notices.append(@play(Play { mover, move }, now) catch _ { panic("a bot's moves are legal") })
+  spec before = game
+  for index, move in moves {
+    invariant played_out(old @seats, before, moves[..index]) is some((after, told))
+      and notices == told
+      and @has_reached(after, old @seats)
+      and after.turns_taken == before.turns_taken + Int(index == moves.size)
+    invariant index < moves.size or @turn_began == now
+
+    notices.append(@play(Play { mover, move }, now))
+    prove moves[..index + 1][..index] == moves[..index]
   }
 
   notices
 }
 
+// The game once the player whose turn it is has made these moves, and what the room is told of
+// them.
+spec fn played_out(seats: [Seat], game: Game, moves: [Move]) -> (Game, [Notice])? {
+  claim if result is some((after, _)) { after.players.size == game.players.size }
+
+  if seats.size > max_players { return none }
+  move = moves.last() else return (game, [])
+  (before, told) = try played_out(seats, game, moves[..moves.size - 1])
+  play = Play { mover: game.seat_on_turn(), move }
+  after = try after_play(before, play)
+  (after, told + try announcement(seats, after, play))
+}
+
+// To a proof, this is none if `announce` doesn't return. Only claims call it.
+fn announcement(seats: [Seat], game: Game, play: Play) -> List<Notice>? {
+  announce(seats, game, play)
+}
+
+spec fn is_paints_and_crank(moves: [Move]) -> Bool {
+  moves.last() is some(:crank(_))
+    and every index in 0..moves.size - 1 { moves[index] is :paint(_, _, _) }
+}
+
 fn moves_of(turn: Turn) -> List<Move> {
+  claim is_paints_and_crank(result)
+  claim result.size == turn.strokes.size + 1 and result.last() == :crank(turn.notches)
+  claim every index, stroke in turn.strokes {
+    result[index] == :paint(stroke.scenery, stroke.layer, stroke.ahead)
+  }
+
   turn.strokes.map(stroke => Move.paint(stroke.scenery, stroke.layer, stroke.ahead))
     + [Move.crank(turn.notches)]
 }

@@ -56,6 +56,34 @@ proof fn choice_hides_wishes(one: Room, other: Room, owner: Size, level: Level) 
   }
 }
 
+proof fn moves_hide_wishes(seats: [Seat], one: Game, other: Game, owner: Size, moves: [Move]) {
+  require one.differs_only_in_wishes(other, owner), seats.size == one.players.size
+  require every index in 0..moves.size - 1 { moves[index] is :paint(_, _, _) }
+  claim if played_out(seats, one, moves) is some((game, notices))
+      and played_out(seats, other, moves) is some((twin, twins)) {
+    (game.differs_only_in_wishes(twin, owner) and read_alike(notices, twins, seats[owner].visitor))
+      or (moves.last() is some(:crank(_))
+        and game.players[owner].grants != twin.players[owner].grants)
+  }
+
+  decreases moves.size
+
+  if moves.last() is some(move) {
+    earlier = moves[..moves.size - 1]
+    moves_hide_wishes(seats, one, other, owner, earlier)
+    if played_out(seats, one, earlier) is some((game, _))
+        and played_out(seats, other, earlier) is some((twin, _)) {
+      play = Play { mover: one.seat_on_turn(), move }
+      play_hides_wishes(game, twin, owner, play)
+      if after_play(game, play) is some(next)
+          and after_play(twin, play) is some(next_twin)
+          and next.differs_only_in_wishes(next_twin, owner) {
+        announcement_hides_wishes(seats, next, next_twin, owner, play)
+      }
+    }
+  }
+}
+
 proof fn play_hides_wishes(one: Game, other: Game, owner: Size, play: Play) {
   require one.differs_only_in_wishes(other, owner)
   claim if after_play(one, play) is some(game) and after_play(other, play) is some(twin) {
