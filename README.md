@@ -69,19 +69,26 @@ The numbers are those of the rules in NOTES.md. The proofs are about calls that 
 4. **Painting and the show.**
    - A paint puts its tile on the blank panel asked for, takes it from the tray and uses an action. No move changes any other panel, or one that has entered the window. A swap replaces just the wish asked for, and uses an action.
    - The game that's kept for the show is the one that ended. It has a scene for every notch, and where a crank stopped, the scene has the picture that the table had then. The captions, and sending the scenes in order and on time, are only tested.
-5. **Private wishes.** During a game, what the room tells the others doesn't depend on your hand or your pile, except through the wishes that come true. That covers `look`, `paint`, `swap`, `crank` and `skip`, the refusals of those and of `start` and `show`, and leaving and rejoining, whoever does them. No scene of the show depends on them either. It's only tested for a game's first screen, replies between games, `join`, `rooms` and the hall's other replies. Nothing checks how long a reply takes.
+5. **Private wishes.** During a game, what the room tells the others doesn't depend on your hand or your pile, except through the wishes that come true. That covers `look`, `hint`, `paint`, `swap`, `crank` and `skip`, the refusals of those and of `bot`, `dismiss`, `start` and `show`, and leaving and rejoining, whoever does them. It covers a bot's turn too, and a bot's own wishes, except through the moves that it chooses. No scene of the show depends on a hand or a pile either. It's only tested for a game's first screen, replies between games, `join`, `rooms` and the hall's other replies. Nothing checks how long a reply takes.
 6. **Your own turn.**
    - A connection runs commands and reads mail only as the visitor that it arrived as, and each notice that's delivered goes into its own outbox and no other. That the hall passes on a room's notices unchanged is only tested.
    - A move is played just as it was given, for its sender's own seat, and is accepted exactly when it's legal. While you're at the table and it's your turn, nobody else's command changes the game, except a `skip` once the turn has lasted five minutes. A move that's refused changes nothing.
    - `join` only adds a seat, `leave` empties only the sender's, and `rejoin` takes only the seat whose key was given. None of them changes another seat. When they're accepted, parsing a line and finding a visitor's room are only tested.
 7. **Players who drop out or stall.**
-   - `skip` is accepted exactly when the player whose turn it is is away, or it comes from a rival and the turn has lasted five minutes. It only cranks one notch for them. The seconds that a refusal gives are only tested.
+   - `skip` is never accepted on a bot's turn. On a person's, it's accepted exactly when they're away, or it comes from a rival and the turn has lasted five minutes. It only cranks one notch for them. The seconds that a refusal gives are only tested.
    - The clock starts with each turn, and nothing restarts it but the first player back to an empty game.
    - The bag never runs out. An outbox keeps each notice whole and in order, or else stops growing and is marked to hang up. Noticing that a player has gone, fallen silent or stopped reading is only tested. So is the rule that a rival's flood can't get you cut off.
-8. **The whole show.** When a game ends, everyone who is there is marked as watching. While anyone is, `start` is refused and the show can't change. Clearing that mark when a viewer's show ends is only tested.
-9. **Coming back.** Leaving and rejoining change no game and no key. A room counts as abandoned exactly when nobody is in it, and it has no unfinished game, or every player last went by `leave`, or the last went 30 minutes ago or more. That the hall drops just those rooms, and the longest-empty game beyond 1,000, is only tested. So is what a key gets once its game is over.
-10. **Keys.** A new seat's key is 16 fresh random bytes, in hex. That only its player is told it is only tested.
+8. **The whole show.** When a game ends, every person who is there is marked as watching, and no bot ever is. While anyone is, `start` is refused and the show can't change. Clearing that mark when a viewer's show ends is only tested.
+9. **Coming back.** Leaving and rejoining change no game and no key. A room counts as abandoned exactly when no person is in it, and it has no unfinished game, or every person last went by `leave`, or the last went 30 minutes ago or more. That the hall drops just those rooms, and the longest-empty game beyond 1,000, is only tested. So is what a key gets once its game is over.
+10. **Keys.** A person's new key is 16 fresh random bytes, in hex. That only its player is told it is only tested.
 11. **Names.** No two seats in a room have the same name.
+12. **Bots don't cheat.**
+    - A bot's choice, or a hint, is the same in any two games with the same hand, actions left, tray and scroll. It has no more paints than its level allows, and the game accepts each of its moves.
+    - The room makes just those moves for the bot, and announces them as it does a person's.
+    - Nobody ever sits in a bot's seat. `bot` only adds a seat, `dismiss` only removes the named bot's, and neither is accepted during a game. When else they're refused is only tested.
+    - `hint` is accepted exactly when it's your turn and all your rivals are bots. It changes nothing, and only you read it. Its wording is only tested.
+13. **Bots don't pass up points.** The chosen turn scores just the points that it says. No turn of paints and a crank that the game accepts and the level allows scores more. If it scores at all, none ties it with fewer paints, or with as many and fewer notches. The order of its paints, and which turn it takes when nothing scores, are only tested.
+14. **Bots keep time.** When a room is asked to play its bot, it plays one whole turn if a person is there and that turn began at least two seconds ago, and otherwise nothing changes. That the server does ask each room on time is only tested.
 
 ## What's only tested
 
@@ -89,12 +96,14 @@ Besides what's named above, that's the deal, the tray's variety, listing and rem
 
 - src/hall.tests runs the same commands in two halls that differ only in one player's deck, and compares all that the others read.
 - src/hall.tests also checks skipping and empty games against a plain model, and tries every key that was given out at each point in a game's life.
+- src/hall.tests checks the bots' timing against another model, and that a bot's turn that panics holds up no other room.
+- src/practice.tests plays with bots and hints on a simulated network, and test/bots.py plays 100 such games at once on the built server.
 - src/main.tests runs the server on a simulated network, and compares a whole show with the windows that its players saw.
 - test/crowd.py checks that listing 5,000 rooms doesn't hold up the built server, and src/hall.tests that no command's work grows with the number of rooms.
 - test/empty_games.py leaves 1,001 empty games on the built server, and comes back to each.
 - test/games.py plays whole games against the built server, and checks each window and score against a scroll of its own.
 
-That a visitor's room exists and has their seat is checked at run time, as are some indexes and sums. A command that failed such a check would change nothing, and would close its sender's connection.
+That a visitor's room exists and has their seat is checked at run time, as are some indexes and sums. A command that failed such a check would change nothing, and would close its sender's connection. A bot's turn that failed one would change nothing, and would be logged and tried again.
 
 ## The code
 
