@@ -65,7 +65,6 @@ pub fn choice_is_legal(edit game: Game, level: Level) {
     game.paint(seat, first.scenery, first.layer, first.ahead)
     if turn.strokes.get(1) is some(second) {
       proof counts_agree((old game).tray, second.scenery)
-      proof counts_agree(game.tray, second.scenery)
       game.paint(seat, second.scenery, second.layer, second.ahead)
     }
   }
@@ -143,8 +142,6 @@ fn Outlook.best_turn(self) -> Turn {
 
   var best = Turn { strokes: @groundwork(), notches: 1, points: 0 }
   for paints in 0..@max_paints + 1 {
-    invariant @is_best_so_far(best, paints, 1)
-
     for notches in 1..max_notches + 1 {
       invariant @is_best_so_far(best, paints, notches)
 
@@ -163,7 +160,6 @@ fn Outlook.groundwork(self) -> List<Stroke> {
   proof pair_needs_two(@tray, tiles)
   var strokes = List<Stroke>()
   for ahead in 1..reach + 1 {
-    invariant strokes.size <= min(@max_paints, tiles.size) and @allows(strokes)
     invariant every index, stroke in strokes {
       stroke.scenery == tiles[index] and stroke.ahead < ahead
     }
@@ -245,11 +241,7 @@ fn selections(strokes: [Stroke], count: PaintCount) -> List<List<Stroke>> {
   for index, first in strokes {
     invariant has_pairs(pairs, strokes, index, 0)
 
-    for later in index + 1..strokes.size {
-      invariant has_pairs(pairs, strokes, index, later)
-
-      pairs.push([first, strokes[later]])
-    }
+    for later in index + 1..strokes.size { pairs.push([first, strokes[later]]) }
   }
 
   pairs
@@ -285,11 +277,7 @@ fn painted(view: View, strokes: [Stroke], notches: Notches) -> View {
   claim result == view_after(view, strokes, notches)
 
   var after = view
-  for index, stroke in strokes {
-    invariant after == view_after(view, strokes[..index], notches)
-
-    after = with_stroke(after, stroke, notches)
-  }
+  for stroke in strokes { after = with_stroke(after, stroke, notches) }
 
   after
 }

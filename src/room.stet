@@ -701,7 +701,6 @@ fn Room.play_turn(edit self, moves: [Move], now: MonotonicTime) -> List<Notice> 
     invariant index < moves.size or @turn_began == now
 
     notices.append(@play(Play { mover, move }, now))
-    prove moves[..index + 1][..index] == moves[..index]
   }
 
   notices

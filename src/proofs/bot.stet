@@ -85,16 +85,9 @@ proof fn pair_needs_two(tray: [Scenery], tiles: [Scenery]) {
   claim if tiles is [first, second, ..] and first == second {
     tray.count(tile => tile == first) >= 2
   }
-
-  if tiles is [first, _, ..] { count_join(tiles[..2], tiles[2..], tile => tile == first) }
 }
 
-proof fn is_listed(stroke: Stroke) {
-  claim all_strokes.has(stroke)
-
-  panel = Int(stroke.layer) * reach + stroke.ahead - 1
-  prove all_strokes[panel * Scenery.all.size + Int(stroke.scenery)] == stroke
-}
+proof fn is_listed(stroke: Stroke) { claim all_strokes.has(stroke) }
 
 proof fn order_is_ignored(outlook: Outlook, strokes: [Stroke], notches: Notches) {
   claim if strokes is [first, second] and outlook.allows(strokes) {
@@ -168,14 +161,4 @@ proof fn crank_is_true(game: Game, notches: Notches) {
     view = game.scroll.view_at(game.scroll.position + notches)
     scores(game, [], notches, points_due(game.players[game.seat_on_turn()].hand, view))
   }
-
-  stop = game.scroll.position + notches
-  grants_add_up(game.players[game.seat_on_turn()].hand, game.scroll.view_at(stop), stop)
-  if after_crank(game, notches) is some(after) {
-    prove after.scroll.view_at(stop) == game.scroll.view_at(stop)
-  }
-}
-
-proof fn grants_add_up(hand: [Wish], view: View, position: Size) {
-  claim grants_due(hand, view, position).sum(grant => grant.wish.points) == points_due(hand, view)
 }

@@ -51,6 +51,7 @@ proof fn choice_hides_wishes(one: Room, other: Room, owner: Size, level: Level) 
     bot.choose_turn(game, level) == bot.choose_turn(twin, level)
   }
 
+  // The two games agree on all that a rival's choice may depend on.
   if one.game is some(game) and other.game is some(twin) and game.seat_on_turn() != owner {
     bot.choice_is_fair(game, twin, level)
   }
