@@ -1,7 +1,7 @@
 # Notes
 
 ## Open questions about the spec
-None.
+- Should a preview show what a crank would score for my rivals? Its ticket asks for the `*` line of each wish that would come true, and the scores as the table would have them. A rival's line, or even their new score, would give away a wish that hasn't come true, against rule 5. So a preview counts only my own wishes, and shows each rival's score as it stands, a bot's too. Showing more would need an exception to rule 5.
 
 ## Rules that must always hold
 1. My wish scores only when everything it names is visible in the window at once, and then it does score.
@@ -18,6 +18,8 @@ None.
 12. A bot doesn't cheat. It makes only moves that a person in its seat could. Its choice, like a hint, depends only on that seat's hand and actions, its level, the tray and the scroll, and never on a rival's wishes, any pile or the bag.
 13. A bot or a hint never passes up points: no turn that its level allows scores more for that seat on that crank.
 14. A bot never holds up a game that someone is in, and never plays on in one that's empty.
+15. A preview changes nothing, and only I read it.
+16. A preview's window, and the points that it gives me, are just what I'd get if that crank came next.
 
 ## Other rules
 - Turns go in the order that players joined, and anyone in the room can start the game.
@@ -36,6 +38,7 @@ None.
 - A rival's `skip` before 300 seconds is refused with the seconds left, rounded up. Nobody can skip their own turn.
 - A bot or a hint knows the whole scroll, including the panels that the plan marks `?`. It takes no account of what a crank scores for its rivals.
 - `hint` gets `Hints are only for games against bots.` whenever another person has a seat, even between games.
+- A preview ends as `look` does, so if the player on turn is away, it has the reminder that they can be skipped.
 - Anyone in a room can dismiss any of its bots, even during the show. During a game, `dismiss` is refused whoever it names.
 - `bot` and `dismiss` refuse a name that isn't 1 to 12 letters or digits as `join` does. `dismiss` without just one name gets `Give a bot's name, as in: dismiss rex`.
 - Any input stops the show for that viewer. `start` is refused until each player has finished or stopped the show that ended their game. A new game does stop a replay.
