@@ -35,3 +35,9 @@ pub fn send(connection: Str, text: Str) -> Text {
 pub fn receive(connection: Str) -> Text { send(connection, "") }
 
 pub fn wait_until(time: MonotonicTime) { wait(time - Clock.monotonic()) }
+
+// Returns what arrives at this time, once it has checked that nothing came sooner.
+pub fn receive_at(connection: Str, time: MonotonicTime) -> Text {
+  expect write_bytes(connection, "", time - 10ms - Clock.monotonic()).bytes() == ""
+  write_bytes(connection, "", 20ms).bytes().utf8_lossy()
+}

@@ -1,6 +1,6 @@
 // The rules of one game: whose turn it is, what they can draft, and what a crank scores.
 import ./player { Player, Slot, Standing, grants_due, hand_size }
-import ./scenery { Layer, Scenery }
+import ./scenery { Layer, Scenery, View }
 import ./scroll { Notches, Panel, Scroll, has_entered, max_notches }
 
 pub const min_players = 2
@@ -255,4 +255,18 @@ pub fn Game.crank(edit self, seat: Size, notches: Notches) {
   refill(edit @tray, edit @bag)
   @turns_taken += 1
   @actions_left = actions_per_turn
+}
+
+// Where a crank would stop, and what one player may know of it beforehand.
+pub data Preview { position: Size, view: View, standings: List<Standing> }
+
+// Only this seat's wishes are scored. Even a rival's points would give away a wish that hasn't come
+// true yet.
+pub fn Game.preview(self, seat: Size, notches: Notches) -> Preview {
+  position = @scroll.position + notches
+  view = @scroll.view_at(position)
+  var player = copy @players[seat], standings = @standings()
+  player.grant_wishes(view, position)
+  standings[seat] = player.standing()
+  Preview { position, view, standings }
 }

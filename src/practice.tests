@@ -1,7 +1,7 @@
 // Games with bots, on the real main with a simulated network and clock.
 import tasks
 import server/scenarios { checkpoint, close, send_sigterm, wait, write_bytes }
-import ./clients { receive, send, wait_until, with_deal, with_server }
+import ./clients { receive, receive_at, send, wait_until, with_deal, with_server }
 import ./fixtures { word_after }
 import ./outbox { max_outbox_size }
 
@@ -111,12 +111,6 @@ fn pass_to_rex(level: Str) -> MonotonicTime {
   began = Clock.monotonic()
   expect send("ann", "crank 1\n").ends_with("It's rex's turn.\n")
   began
-}
-
-// Returns what arrives at this time, once it has checked that nothing came sooner.
-fn receive_at(connection: Str, time: MonotonicTime) -> Text {
-  expect write_bytes(connection, "", time - 10ms - Clock.monotonic()).bytes() == ""
-  write_bytes(connection, "", 20ms).bytes().utf8_lossy()
 }
 
 test "a bot plays its best turn after two seconds, whatever is typed meanwhile" {

@@ -15,6 +15,7 @@ pub type RoomCommand =
   | start
   | look
   | hint
+  | preview(Notches)
   | skip
   | show
   | move(Move)
@@ -37,6 +38,7 @@ const bot_usage = Refusal { reason: "Give a name and a level, as in: bot rex eas
 const paint_usage = Refusal { reason: "Give a tile, a layer and a panel, as in: paint tree near 2" }
 const swap_usage = Refusal { reason: "Give the number of one of your wishes, as in: swap 2" }
 const crank_usage = Refusal { reason: "The scroll only winds forward: crank 1, 2 or 3." }
+const preview_usage = Refusal { reason: "Give the notches to preview, as in: preview 2" }
 
 pub fn parse(line: [u8]) -> Command fails Refusal {
   text = line.utf8_lossy().lower_ascii()
@@ -64,11 +66,12 @@ pub fn parse(line: [u8]) -> Command fails Refusal {
     ["start"] => :in_room(:start)
     ["look"] => :in_room(:look)
     ["hint"] => :in_room(:hint)
+    ["preview", ..] => :in_room(:preview(parse_notches(words[1..]) else fail preview_usage))
     ["skip"] => :in_room(:skip)
     ["show"] => :in_room(:show)
     ["paint", ..] => :in_room(:move(parse_paint(words[1..]) else fail paint_usage))
     ["swap", ..] => :in_room(:move(parse_swap(words[1..]) else fail swap_usage))
-    ["crank", ..] => :in_room(:move(parse_crank(words[1..]) else fail crank_usage))
+    ["crank", ..] => :in_room(:move(:crank(parse_notches(words[1..]) else fail crank_usage)))
     else => fail Refusal { reason: "That isn't a command. Type help for the list." }
   }
 }
@@ -88,7 +91,7 @@ fn parse_swap(details: [Str]) -> Move? {
   if 1 <= number <= hand_size { :swap(number - 1) } else { none }
 }
 
-fn parse_crank(details: [Str]) -> Move? {
+fn parse_notches(details: [Str]) -> Notches? {
   [word] = details else return none
-  :crank(try Notches.of(try word.to_int()))
+  Notches.of(try word.to_int())
 }

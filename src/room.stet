@@ -355,6 +355,7 @@ pub fn Room.run(
     :start => @start(seat, now)
     :look => [Notice { to: visitor, text: @look(seat) }]
     :hint => [Notice { to: visitor, text: @hint(seat) }]
+    :preview(notches) => [Notice { to: visitor, text: @preview(seat, notches) }]
     :skip => @skip(seat, now)
     :show => [@replay(visitor)]
     :move(move) => @play(Play { mover: seat, move }, now)
@@ -454,6 +455,11 @@ fn Room.look(self, seat: Size) -> Text {
   table_and_prompt(@seats, game, seat)
 }
 
+fn Room.preview(self, seat: Size, notches: Notches) -> Text {
+  game = @game else fail no_game
+  screen.preview(game, seat, notches) + prompt_and_reminder(@seats, game, seat)
+}
+
 fn Room.hint(self, seat: Size) -> Text {
   if not are_rivals_bots(@seats, seat) {
     fail Refusal { reason: "Hints are only for games against bots." }
@@ -469,9 +475,13 @@ fn are_rivals_bots(seats: [Seat], own: Size) -> Bool {
 }
 
 fn table_and_prompt(seats: [Seat], game: Game, reader: Size) -> Text {
+  screen.table_for(game, reader) + prompt_and_reminder(seats, game, reader)
+}
+
+fn prompt_and_reminder(seats: [Seat], game: Game, reader: Size) -> Text {
   next = seats[game.seat_on_turn()]
   reminder = if next.is_away() { away_notice(next.name) } else { "" }
-  screen.table_for(game, reader) + screen.prompt(game, reader) + reminder
+  screen.prompt(game, reader) + reminder
 }
 
 // A move for the `mover` seat. `skipper` is the seat that made it for them, if any.

@@ -1,10 +1,10 @@
 // What a player reads during a game.
 import ./bot { Turn }
-import ./game { Game }
+import ./game { Game, Preview }
 import ./picture
 import ./player { Player, Standing }
 import ./scenery { Layer, Sight, window_width }
-import ./scroll { Scroll, reach }
+import ./scroll { Notches, Scroll, reach }
 
 const cell_width = 6
 
@@ -18,7 +18,14 @@ pub fn table_for(game: Game, seat: Size) -> Text {
   window = picture.draw(game.scroll.view(), game.scroll.position)
   granted = grants_at(game.standings(), game.scroll.position)
   if game.is_over() { return window + granted + outcome(game) }
-  window + granted + scores(game) + "\n" + workbench(game) + hand(game.players[seat])
+  window + granted + scores(game.standings()) + "\n" + workbench(game) + hand(game.players[seat])
+}
+
+// What a crank would bring if it came now. This is for the player's own eyes only.
+pub fn preview(game: Game, seat: Size, notches: Notches) -> Text {
+  Preview { position, view, standings } = game.preview(seat, notches)
+  heading = "If the crank turned {notches.with_noun("notch", "notches")} now:\n"
+  heading + picture.draw(view, position) + grants_at(standings, position) + scores(standings)
 }
 
 // The plan of the scroll, and the tiles that can be painted on it.
@@ -76,13 +83,14 @@ pub fn grants_at(standings: [Standing], position: Size) -> Text {
   text
 }
 
-fn scores(game: Game) -> Text {
-  "Scores: {game.standings().map(player => "{player.name} {player.score()}").join(", ")}\n"
+fn scores(standings: [Standing]) -> Text {
+  "Scores: {standings.map(player => "{player.name} {player.score()}").join(", ")}\n"
 }
 
 pub fn outcome(game: Game) -> Text {
   names = game.leaders().map(player => player.name)
-  "{scores(game)}{names.join(" and ")} {if names.size == 1 { "wins" } else { "share the win" }}!\n"
+  verdict = if names.size == 1 { "wins" } else { "share the win" }
+  "{scores(game.standings())}{names.join(" and ")} {verdict}!\n"
 }
 
 // Says whose turn it is, and what they can do.
@@ -115,6 +123,5 @@ pub proof fn table_hides_wishes(one: Game, other: Game, owner: Size, seat: Size)
   claim table_for(one, seat) == table_for(other, seat)
 
   prove one.standings() == other.standings()
-  prove scores(one) == scores(other)
   prove one.leaders() == other.leaders()
 }
