@@ -36,8 +36,11 @@ You hold three wishes, such as `tree | house | tree in a row`. On your turn, tak
 | `paint tree near 2` | An action: drafts a tile from the tray, if it's there, onto one of the six panels ahead of the window. The tray is refilled to five after each turn. |
 | `swap 3` | An action: gives up your third wish for a new one. |
 | `crank 2` | Winds on by 1, 2 or 3 notches. Each moves the far layer one panel and the near layer two, so near things overtake far things and hide them. |
+| `preview 2` | Shows the window that a crank of 1, 2 or 3 notches would bring right now, and what you would score. |
 
 Where the crank stops, every player scores each of their wishes that's wholly in view, and draws another. A `?` marks a hidden panel, and it pays to remember what's there. The highest score wins after 10, 8, 6 or 5 rounds, for 2, 3, 4 or 5 players.
+
+You can preview on anyone's turn, as often as you like. It uses no action, changes nothing, and only you read it. Its window has all that would be in view, even a tile that's hidden now. Your rivals' wishes stay secret, so it gives their scores as they stand, and the real crank may score for them too.
 
 Once a turn has lasted five minutes, any other player may `skip` it, which cranks one notch. Paints and swaps already made stand. Nothing is skipped automatically.
 

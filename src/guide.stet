@@ -11,6 +11,8 @@ pub const commands: Str = """
   paint TILE LAYER PANEL  paint ahead of the window, as in: paint tree near 2
   swap WISH               give up a wish for a new one, as in: swap 3
   crank NOTCHES           wind on by 1, 2 or 3 notches, and end your turn
+  preview NOTCHES         see the window that a crank would bring, and what you
+                          would score, as in: preview 2
   hint                    see your best turn, if all your rivals are bots
   skip                    crank one notch for a rival who is away, or whose
                           turn has lasted five minutes
@@ -37,6 +39,11 @@ pub const rules: Str = """
   Where the crank stops, each player scores every wish of theirs that's wholly
   in view, and draws another. "In a row" means side by side, facing either way.
   A thing can be on either layer unless the wish says near or far.
+
+  To look first, type preview 1, 2 or 3, on anyone's turn. It shows the window
+  that such a crank would bring now, and what you would score. It uses no
+  action, and only you see it. Your rivals' wishes are secret, so it leaves out
+  whatever they would score.
 
   Once a turn has lasted five minutes, or at once if its player is away, any
   other player may skip it. That cranks one notch, and paints and swaps stand.

@@ -1,6 +1,6 @@
 // Previews, on the real main with a simulated network and clock.
 import server/scenarios { close, wait }
-import ./clients { receive, receive_at, send, wait_until, with_deal }
+import ./clients { receive, receive_at, send, wait_until, with_deal, with_server }
 import ./fixtures { view_of }
 import ./picture
 
@@ -168,5 +168,12 @@ test "a bot plays the same turn at the same time, whether or not I preview" {
 
     expect receive_at("ann", cranked + 2s)
       .starts_with("rex paints hill on far 2.\n\nrex cranks 1 notch.\n")
+  })
+}
+
+test "help and rules explain previews" {
+  with_server(() => {
+    expect send("ann", "help\n").contains("\npreview NOTCHES ")
+    expect send("ann", "rules\n").contains("preview 1, 2 or 3")
   })
 }
