@@ -243,7 +243,7 @@ test "no command's work grows with the crowd in other rooms" with Shared = new()
       (ann, bo) = (newcomer(), newcomer())
       key = word_after(run_line(ann, "join attic{i} ann"), "rejoin attic{i} ")
       _ = run_line(bo, "join attic{i} bo")
-      tour = "help,rules,rooms,show,bot rex easy,dismiss rex,start,look,hint,paint hill far 1,swap 1,crank 1,skip,leave"
+      tour = "help,rules,rooms,show,bot rex easy,dismiss rex,start,look,hint,preview 3,paint hill far 1,swap 1,crank 1,skip,leave"
       for line in tour.split(',') { _ = run_line(ann, line) }
       expect run_line(ann, "rejoin attic{i} {key}").ends_with("It's bo's turn.\n")
       for id in [ann, bo] { hang_up(id) }
@@ -550,6 +550,9 @@ test "my wishes stay private through every command, on each turn and after the g
       tour: List<Step> = [
         :ask(:look),
         :ask(:hint),
+        :ask(:preview(1)),
+        :ask(:preview(2)),
+        :ask(:preview(3)),
         :ask(:move(:swap(1))),
         :ask(:skip),
         :ask(:show),

@@ -497,7 +497,7 @@ test "a flood on one seat keeps nobody out of another, and its own only for a mo
   })
 }
 
-type Noise = join | rejoin | leave | bot | dismiss | start | skip | swap | crank | show
+type Noise = join | rejoin | leave | bot | dismiss | start | skip | swap | crank | preview | show
 
 fn Noise.line(self, name: Str, rejoin: Str) -> Text {
   match self {
@@ -505,7 +505,7 @@ fn Noise.line(self, name: Str, rejoin: Str) -> Text {
     :rejoin => rejoin
     :bot => "bot longestname2 hard\n"
     :dismiss => "dismiss longestname2\n"
-    :swap | :crank => "{@name} 1\n"
+    :swap | :crank | :preview => "{@name} 1\n"
     else => "{@name}\n"
   }
 }

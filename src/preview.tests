@@ -1,4 +1,5 @@
 // Previews, on the real main with a simulated network and clock.
+import tasks
 import server/scenarios { close, wait }
 import ./clients { receive, receive_at, send, wait_until, with_deal, with_server }
 import ./fixtures { view_of }
@@ -168,6 +169,23 @@ test "a bot plays the same turn at the same time, whether or not I preview" {
 
     expect receive_at("ann", cranked + 2s)
       .starts_with("rex paints hill on far 2.\n\nrex cranks 1 notch.\n")
+  })
+}
+
+test "when I preview just as a rival cranks, it's wholly from before that crank or after it" {
+  with_deal(usual_deal, () => {
+    _ = start_against("bo")
+    lines: List<(Text, Text)> = [("ann", "crank 1\n"), ("bo", "preview 1\n")]
+    replies = simulate(only: [], () => tasks.map(lines, ((name, line)) => send(name, line)))
+    (ann, bo) = (replies[0] + receive("ann"), replies[1] + receive("bo"))
+
+    news = "\nann cranks 1 notch.\n"
+    expect ann == news + send("ann", "look\n")
+    table = news + send("bo", "look\n")
+    early =
+      opening("1 notch", ". . hill TREE . .", 1) + "{no_points}Round 1 of 10. It's ann's turn.\n"
+    late = opening("1 notch", ". TREE sun . . house", 2) + "{no_points}Round 1 of 10. {fresh_turn}"
+    expect bo == early + table or bo == table + late
   })
 }
 

@@ -2,7 +2,7 @@
 """Plays whole games against the built server, in several rooms at once.
 
 Each room's referee keeps a scroll of its own, and checks every window, score and wish that the
-players are sent against it.
+players are sent against it. Before each crank, every player previews all three.
 """
 import itertools
 import os
@@ -120,6 +120,8 @@ def play(room, count):
         for (layer, at), tile in strokes.items():
             clients[mover].send(f"paint {tile} {layer} {at - WIDTH + 1}")
             clients[mover].read_until(PROMPT)
+        for seat, client in enumerate(clients):
+            check_previews(client, seat, scroll | strokes, scores, hands)
         clients[mover].send(f"crank {notches}")
         screens = [client.read_until(PROMPT) for client in clients]
 
@@ -133,6 +135,16 @@ def play(room, count):
 
     assert all("The lamp is lit" in screen for screen in screens), screens
     return clients, views, scores
+
+
+def check_previews(client, seat, scroll, scores, hands):
+    for notches in [1, 2, 3]:
+        view = view_of(cranked(scroll, notches))
+        due = [(seat, wish) for wish in hands[seat] if wish.is_in(view)]
+        foreseen = scores.copy()
+        foreseen[seat] += sum(wish.points for _, wish in due)
+        client.send(f"preview {notches}")
+        check_screen(client.read_until(PROMPT), view, due, foreseen, hands)
 
 
 def check_screen(screen, view, due, scores, hands):
