@@ -263,6 +263,17 @@ pub data Preview { position: Size, view: View, standings: List<Standing> }
 // Only this seat's wishes are scored. Even a rival's points would give away a wish that hasn't come
 // true yet.
 pub fn Game.preview(self, seat: Size, notches: Notches) -> Preview {
+  claim result.position == @scroll.position + notches
+  claim result.view == @scroll.view_at(result.position)
+
+  // I gain just those of my wishes that are in that view, and my rivals stay as they stand.
+  claim result.standings.size == @players.size
+  claim every index, player in @players {
+    due = if index == seat { grants_due(player.hand, result.view, result.position) } else { [] }
+    result.standings[index].name == player.name
+      and result.standings[index].grants == player.grants + due
+  }
+
   position = @scroll.position + notches
   view = @scroll.view_at(position)
   var player = copy @players[seat], standings = @standings()

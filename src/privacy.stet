@@ -91,7 +91,7 @@ pub fn reply_hides_wishes(
   notices = one.run(visitor, command, now) catch _ { return proof_only(true) }
   twins = other.run(visitor, command, now) catch _ { return proof_only(true) }
 
-  // During a game, the only other commands that are accepted are `look` and `hint`.
+  // During a game, the only other commands that are accepted are `look`, `hint` and `preview`.
   proof {
     if command is :move(_) | :skip {
       command_hides_wishes(
@@ -109,6 +109,9 @@ pub fn reply_hides_wishes(
     } else if one.visitors().find(visitor) is some(seat) and seat != owner {
       look_hides_wishes(one, other, owner, seat)
       choice_hides_wishes(one, other, owner, :hard)
+      if command is :preview(notches) and one.game is some(game) and other.game is some(twin) {
+        screen.preview_hides_wishes(game, twin, owner, seat, notches)
+      }
     }
   }
 

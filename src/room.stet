@@ -273,7 +273,7 @@ pub fn Room.run(
   command: RoomCommand,
   now: MonotonicTime,
 ) -> List<Notice> fails Refusal {
-  claim if fails or command is :look | :hint | :show { identical(self, old self) }
+  claim if fails or command is :look | :hint | :preview(_) | :show { identical(self, old self) }
 
   // While I'm at the table and it's my turn, nothing that anyone else sends changes the room,
   // except a skip once I've had five minutes.
@@ -346,6 +346,15 @@ pub fn Room.run(
 
   claim if succeeds and command is :hint and @game is some(game) {
     result == [Notice { to: visitor, text: screen.hint(bot.choose_turn(game, :hard)) }]
+  }
+
+  // Anyone in a game may preview. It's for their own seat, and only they read it.
+  claim if command is :preview(_) { succeeds == (@game is not none) }
+  claim if succeeds and command is :preview(notches) and @game is some(game) {
+    @visitors().find(visitor) is some(own)
+      and result is [notice]
+      and is_for(notice, @seats[own])
+      and notice.text == screen.preview(game, own, notches) + prompt_and_reminder(@seats, game, own)
   }
 
   seat = @seat_of(visitor)
@@ -458,6 +467,19 @@ fn Room.look(self, seat: Size) -> Text {
 fn Room.preview(self, seat: Size, notches: Notches) -> Text {
   game = @game else fail no_game
   screen.preview(game, seat, notches) + prompt_and_reminder(@seats, game, seat)
+}
+
+// Whoever's turn it is, my preview has the view and the points that I'd get from their crank.
+pub proof fn preview_matches_crank(game: Game, seat: Size, notches: Notches) {
+  require not game.is_over(), seat < game.players.size
+
+  spec crank = Play { mover: game.seat_on_turn(), move: :crank(notches) }
+  claim if game.preview(seat, notches) returns preview and after_play(game, crank) returns cranked {
+    cranked is some(after)
+      and preview.position == after.scroll.position
+      and preview.view == after.scroll.view()
+      and preview.standings[seat] == after.players[seat].standing()
+  }
 }
 
 fn Room.hint(self, seat: Size) -> Text {

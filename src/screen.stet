@@ -23,6 +23,10 @@ pub fn table_for(game: Game, seat: Size) -> Text {
 
 // What a crank would bring if it came now. This is for the player's own eyes only.
 pub fn preview(game: Game, seat: Size, notches: Notches) -> Text {
+  // It has the same picture that the table would have where that crank stops.
+  spec stop = game.scroll.position + notches
+  claim result.contains(picture.draw(game.scroll.view_at(stop), stop))
+
   Preview { position, view, standings } = game.preview(seat, notches)
   heading = "If the crank turned {notches.with_noun("notch", "notches")} now:\n"
   heading + picture.draw(view, position) + grants_at(standings, position) + scores(standings)
@@ -124,4 +128,21 @@ pub proof fn table_hides_wishes(one: Game, other: Game, owner: Size, seat: Size)
 
   prove one.standings() == other.standings()
   prove one.leaders() == other.leaders()
+}
+
+// Nor does a preview, even of a crank that would grant them.
+pub proof fn preview_hides_wishes(
+  one: Game,
+  other: Game,
+  owner: Size,
+  seat: Size,
+  notches: Notches,
+) {
+  require one.differs_only_in_wishes(other, owner), seat != owner, seat < one.players.size
+  claim preview(one, seat, notches) == preview(other, seat, notches)
+
+  prove if one.preview(seat, notches) returns first
+      and other.preview(seat, notches) returns second {
+    first.standings == second.standings
+  }
 }
