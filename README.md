@@ -72,7 +72,7 @@ The numbers are those of the rules in NOTES.md. The proofs are about calls that 
 4. **Painting and the show.**
    - A paint puts its tile on the blank panel asked for, takes it from the tray and uses an action. No move changes any other panel, or one that has entered the window. A swap replaces just the wish asked for, and uses an action.
    - The game that's kept for the show is the one that ended. It has a scene for every notch, and where a crank stopped, the scene has the picture that the table had then. The captions, and sending the scenes in order and on time, are only tested.
-5. **Private wishes.** During a game, what the room tells the others doesn't depend on your hand or your pile, except through the wishes that come true. That covers `look`, `hint`, `paint`, `swap`, `crank` and `skip`, the refusals of those and of `bot`, `dismiss`, `start` and `show`, and leaving and rejoining, whoever does them. It covers a bot's turn too, and a bot's own wishes, except through the moves that it chooses. No scene of the show depends on a hand or a pile either. It's only tested for a game's first screen, replies between games, `join`, `rooms` and the hall's other replies. Nothing checks how long a reply takes.
+5. **Private wishes.** During a game, what the room tells the others doesn't depend on your hand or your pile, except through the wishes that come true. That covers `look`, `hint`, `preview`, `paint`, `swap`, `crank` and `skip`, the refusals of those and of `bot`, `dismiss`, `start` and `show`, and leaving and rejoining, whoever does them. It covers a bot's turn too, and a bot's own wishes, except through the moves that it chooses. No scene of the show depends on a hand or a pile either. It's only tested for a game's first screen, replies between games, `join`, `rooms` and the hall's other replies. Nothing checks how long a reply takes.
 6. **Your own turn.**
    - A connection runs commands and reads mail only as the visitor that it arrived as, and each notice that's delivered goes into its own outbox and no other. That the hall passes on a room's notices unchanged is only tested.
    - A move is played just as it was given, for its sender's own seat, and is accepted exactly when it's legal. While you're at the table and it's your turn, nobody else's command changes the game, except a `skip` once the turn has lasted five minutes. A move that's refused changes nothing.
@@ -92,6 +92,8 @@ The numbers are those of the rules in NOTES.md. The proofs are about calls that 
     - `hint` is accepted exactly when it's your turn and all your rivals are bots. It changes nothing, and only you read it. Its wording is only tested.
 13. **Bots don't pass up points.** The chosen turn scores just the points that it says. No turn of paints and a crank that the game accepts and the level allows scores more. If it scores at all, none ties it with fewer paints, or with as many and fewer notches. The order of its paints, and which turn it takes when nothing scores, are only tested.
 14. **Bots keep time.** When a room is asked to play its bot, it plays one whole turn if a person is there and that turn began at least two seconds ago, and otherwise nothing changes. That the server does ask each room on time is only tested.
+15. **A preview changes nothing.** A room accepts `preview` exactly when a game is being played. The room stays just as it was, with its turn's clock, and only the sender is told anything. That the server still asks a bot to play on time is only tested.
+16. **A preview is right.** On anyone's turn, it has the picture that the table would have after that crank, and gives you just the wishes that the crank would grant you. It gives your rivals none. Printing its wishes, scores and prompt is only tested.
 
 ## What's only tested
 
@@ -101,10 +103,11 @@ Besides what's named above, that's the deal, the tray's variety, listing and rem
 - src/hall.tests also checks skipping and empty games against a plain model, and tries every key that was given out at each point in a game's life.
 - src/hall.tests checks the bots' timing against another model, and that a bot's turn that panics holds up no other room.
 - src/practice.tests plays with bots and hints on a simulated network, and test/bots.py plays 100 such games at once on the built server.
+- src/preview.tests compares whole previews with their expected text on a simulated network, including one that races a crank.
 - src/main.tests runs the server on a simulated network, and compares a whole show with the windows that its players saw.
 - test/crowd.py checks that listing 5,000 rooms doesn't hold up the built server, and src/hall.tests that no command's work grows with the number of rooms.
 - test/empty_games.py leaves 1,001 empty games on the built server, and comes back to each.
-- test/games.py plays whole games against the built server, and checks each window and score against a scroll of its own.
+- test/games.py plays whole games against the built server, and checks each window, score and preview against a scroll of its own.
 
 That a visitor's room exists and has their seat is checked at run time, as are some indexes and sums. A command that failed such a check would change nothing, and would close its sender's connection. A bot's turn that failed one would change nothing, and would be logged and tried again.
 
