@@ -64,36 +64,48 @@ Bots aren't company: a room with only bots is empty. They don't move in an empty
 
 ## What's proved
 
-The numbers are those of the rules in NOTES.md. The proofs are about calls that return. Only the game's crank, with its scoring and its refill, is also proved never to crash.
+The numbers are those of the rules in NOTES.md. They all share these gaps:
 
-1. **Scoring.** Only a crank scores. It grants each player exactly those wishes in their hand that are wholly visible where it stops: each thing named has a column of its own, and a row's are side by side, facing either way. Their other wishes stay in their hand. The winners are those whose granted wishes add up to the most points. Printing wishes, scores and winners is only tested.
-2. **Hiding.** The view has every near tile that's in the window, and has a far tile just when no near tile is in front of it. Drawing that view, and the plan below it, is only tested.
+- Parsing the line that you type, and finding your room, are only tested.
+- So is what you read back, unless a rule below says otherwise: drawing the window and the plan, printing wishes, scores, winners, hints and refusals, and passing a room's messages on unchanged.
+- The proofs are about commands that finish. Only the game's crank, with its scoring and its refill of the tray, is also proved never to crash.
+
+1. **Scoring.** Only a crank scores. It grants each player exactly those wishes in their hand that are wholly visible where it stops: each thing named has a column of its own, and things "in a row" are side by side, facing either way. Their other wishes stay in their hand. The winners are those whose granted wishes add up to the most points.
+2. **Hiding.** The view has every near tile that's in the window, and has a far tile just when no near tile is in front of it.
 3. **Winding.** The scroll never winds backward. Only a crank winds it or ends a turn, and it winds by the notches asked for.
 4. **Painting and the show.**
    - A paint puts its tile on the blank panel asked for, takes it from the tray and uses an action. No move changes any other panel, or one that has entered the window. A swap replaces just the wish asked for, and uses an action.
    - The game that's kept for the show is the one that ended. It has a scene for every notch, and where a crank stopped, the scene has the picture that the table had then. The captions, and sending the scenes in order and on time, are only tested.
-5. **Private wishes.** During a game, what the room tells the others doesn't depend on your hand or your pile, except through the wishes that come true. That covers `look`, `hint`, `preview`, `paint`, `swap`, `crank` and `skip`, the refusals of those and of `bot`, `dismiss`, `start` and `show`, and leaving and rejoining, whoever does them. It covers a bot's turn too, and a bot's own wishes, except through the moves that it chooses. No scene of the show depends on a hand or a pile either. It's only tested for a game's first screen, replies between games, `join`, `rooms` and the hall's other replies. Nothing checks how long a reply takes.
+5. **Private wishes.**
+   - During a game, what the room tells the others doesn't depend on your hand or the pile that you draw from, except through the wishes that come true. That covers `look`, `hint`, `preview`, `paint`, `swap`, `crank`, `skip`, `bot`, `dismiss`, `start` and `show`, accepted or refused, and leaving and rejoining, whoever does them.
+   - It covers a bot's turn too. A bot's own wishes are as private, apart from what its moves suggest.
+   - No scene of the show depends on a hand or a pile.
+   - Privacy is only tested for a game's first screen, replies between games, and other commands, such as `join` and `rooms`. Nothing checks whether a reply's timing gives a wish away.
 6. **Your own turn.**
-   - A connection runs commands and reads mail only as the visitor that it arrived as, and each notice that's delivered goes into its own outbox and no other. That the hall passes on a room's notices unchanged is only tested.
+   - No connection can send commands as another, or read messages that are addressed to another.
    - A move is played just as it was given, for its sender's own seat, and is accepted exactly when it's legal. While you're at the table and it's your turn, nobody else's command changes the game, except a `skip` once the turn has lasted five minutes. A move that's refused changes nothing.
-   - `join` only adds a seat, `leave` empties only the sender's, and `rejoin` takes only the seat whose key was given. None of them changes another seat. When they're accepted, parsing a line and finding a visitor's room are only tested.
+   - `join` only adds a seat, `leave` empties only the sender's, and `rejoin` takes only the seat whose key was given. None of them changes another seat. That they're accepted when they should be is only tested.
 7. **Players who drop out or stall.**
-   - `skip` is never accepted on a bot's turn. On a person's, it's accepted exactly when they're away, or it comes from a rival and the turn has lasted five minutes. It only cranks one notch for them. The seconds that a refusal gives are only tested.
+   - `skip` is never accepted on a bot's turn. On a person's, it's accepted exactly when they're away, or it comes from a rival and the turn has lasted five minutes. It only cranks one notch for them.
    - The clock starts with each turn, and nothing restarts it but the first player back to an empty game.
-   - The bag never runs out. An outbox keeps each notice whole and in order, or else stops growing and is marked to hang up. Noticing that a player has gone, fallen silent or stopped reading is only tested. So is the rule that a rival's flood can't get you cut off.
-8. **The whole show.** When a game ends, every person who is there is marked as watching, and no bot ever is. While anyone is, `start` is refused and the show can't change. Clearing that mark when a viewer's show ends is only tested.
-9. **Coming back.** Leaving and rejoining change no game and no key. A room counts as abandoned exactly when no person is in it, and it has no unfinished game, or every person last went by `leave`, or the last went 30 minutes ago or more. That the hall drops just those rooms, and the longest-empty game beyond 1,000, is only tested. So is what a key gets once its game is over.
+   - The bag of tiles never runs out.
+   - The messages waiting for you stay whole and in order. If too many pile up, no more are added, and your connection is marked to be closed.
+   - Noticing that a player has gone, fallen silent or stopped reading is only tested. So is the rule that a rival's flood can't get you cut off.
+8. **The whole show.** When a game ends, every person who is there counts as watching, and no bot ever does. While anyone is watching, `start` is refused and the show can't change. That the show then begins, and that you count as watching for just as long as yours plays, are only tested.
+9. **Coming back.**
+   - Leaving and rejoining change no game and no key. That your key does get your seat back is only tested, and so is what it gets once the game is over.
+   - A room with a person in it never counts as abandoned. An empty one does at once, unless it has an unfinished game that someone last left other than by `leave`. Then it does after 30 minutes. That the server drops just those rooms, and the longest-empty game beyond 1,000, is only tested.
 10. **Keys.** A person's new key is 16 fresh random bytes, in hex. That only its player is told it is only tested.
 11. **Names.** No two seats in a room have the same name.
 12. **Bots don't cheat.**
-    - A bot's choice, or a hint, is the same in any two games with the same hand, actions left, tray and scroll. It has no more paints than its level allows, and the game accepts each of its moves.
+    - A bot's choice, or a hint, depends only on its level, that seat's hand and actions left, the tray and the scroll, including its hidden panels. It has no more paints than its level allows, and the game accepts each of its moves.
     - The room makes just those moves for the bot, and announces them as it does a person's.
     - Nobody ever sits in a bot's seat. `bot` only adds a seat, `dismiss` only removes the named bot's, and neither is accepted during a game. When else they're refused is only tested.
-    - `hint` is accepted exactly when it's your turn and all your rivals are bots. It changes nothing, and only you read it. Its wording is only tested.
-13. **Bots don't pass up points.** The chosen turn scores just the points that it says. No turn of paints and a crank that the game accepts and the level allows scores more. If it scores at all, none ties it with fewer paints, or with as many and fewer notches. The order of its paints, and which turn it takes when nothing scores, are only tested.
+    - `hint` is accepted exactly when it's your turn and all your rivals are bots. It changes nothing, and only you read it.
+13. **Bots don't pass up points.** A bot's turn, or a hint, scores just the points that were worked out for it. No turn of paints and a crank that the game accepts and the level allows scores more. If it scores at all, none ties it with fewer paints, or with as many and fewer notches. The order of its paints, and which turn it takes when nothing scores, are only tested.
 14. **Bots keep time.** When a room is asked to play its bot, it plays one whole turn if a person is there and that turn began at least two seconds ago, and otherwise nothing changes. That the server does ask each room on time is only tested.
-15. **A preview changes nothing.** A room accepts `preview` exactly when a game is being played. The room stays just as it was, with its turn's clock, and only the sender is told anything. That the server still asks a bot to play on time is only tested.
-16. **A preview is right.** On anyone's turn, it has the picture that the table would have after that crank, and gives you just the wishes that the crank would grant you. It gives your rivals none. Printing its wishes, scores and prompt is only tested.
+15. **A preview changes nothing.** A room accepts `preview` exactly when a game is being played. The room stays just as it was, with its turn's clock, and only the sender is told anything. That a preview doesn't delay a bot is only tested.
+16. **A preview is right for you.** On anyone's turn, it has the picture that the table would have after that crank, and gives you just the wishes that the crank would grant you. It counts none of your rivals' wishes, even those that the crank would grant.
 
 ## What's only tested
 
