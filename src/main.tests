@@ -256,6 +256,32 @@ test "a player who was cut off finds the table as they left it" {
   })
 }
 
+test "my own rejoin line leaves me in my seat, and any other is refused while I'm in it" {
+  with_server(() => {
+    (ann, bo) = start_game_with_keys()
+    began = Clock.monotonic()
+    wait_until(began + 240s)
+    table = send("ann", "look\n")
+    expect send("ann", ann) == "You're already in that seat.\n{table}"
+    expect send("bo", "skip\n") == too_soon("ann", "60 seconds")
+
+    for line in [bo, "rejoin attic 0\n", ann.replace("attic", "barn")] {
+      expect send("ann", line) == "! First leave the room that you're in.\n"
+    }
+
+    expect receive("bo") == ""
+    for name in ["ann", "bo"] {
+      expect send(name, "crank 1\n").contains("{name} cranks 1 notch.")
+    }
+  })
+}
+
+test "help warns that leave can end a game" {
+  with_server(() => {
+    expect send("ann", "help\n").contains("a game ends for good once every person has typed it")
+  })
+}
+
 test "a key is 32 hex digits, and is new even for the same name in the same room" {
   with_server(() => {
     keys = [

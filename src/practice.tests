@@ -167,6 +167,16 @@ test "a bot waits in an empty game, and plays once, two seconds after someone re
   })
 }
 
+test "pasting my own rejoin line doesn't cost me a game against a bot" {
+  with_server(() => {
+    rejoin = sit_down()
+    _ = send("ann", "bot rex easy\nstart\n")
+    table = send("ann", "look\n")
+    expect send("ann", rejoin) == "You're already in that seat.\n{table}"
+    expect send("ann", "crank 1\n").starts_with("\nann cranks 1 notch.\n")
+  })
+}
+
 test "a return restarts a bot's two seconds only if the game was empty" {
   with_server(() => {
     rejoin = sit_down()
