@@ -39,6 +39,8 @@ fn Party.attempt(edit self, guest: Guest, command: Command) -> Text {
   @read_mail(guest)
 }
 
+fn Party.is_seated(self, guest: Guest) -> Bool { @hall.visitors.at(@ids[guest]).room is not none }
+
 fn Party.read_mail(edit self, guest: Guest) -> Text {
   mail = @hall.take_mail(@ids[guest])
   @heard[guest].add("{mail.text}({mail.cue.name})\n")
@@ -211,6 +213,39 @@ test "a key that's kept for a second game gets that game's result, and one that 
       (0, :reconnect),
     ],
   )
+}
+
+test "whenever I'm seated, my key only shows me the table, and any other key is refused" (
+  steps: List<(Guest, Step)>,
+) {
+  var party = Party()
+  opening: List<(Guest, Step)> = [(0, :join(true)), (1, :join(true)), (0, :ask(:start))]
+
+  // The line that put each guest where they are, if they're seated.
+  var own = List.filled(4, Command.nothing)
+  for (guest, step) in opening + steps {
+    was_seated = party.is_seated(guest)
+    party.take_step(guest, step)
+    if not was_seated {
+      own[guest] = party.rejoins[if step is :rejoin(owner) { owner } else { guest }]
+    }
+
+    for reader in 0..4 { _ = party.read_mail(reader) }
+    if not party.is_seated(guest) { continue }
+    table = party.attempt(guest, :in_room(:look))
+    for line in (own + party.rejoins).filter(line => line is :rejoin(_, _)) {
+      var trial = copy party
+      expect trial.attempt(guest, line)
+        == if line == own[guest] {
+          "You're already in that seat.\n{table}"
+        } else {
+          "First leave the room that you're in."
+        }
+
+      expect party.ids.all(id => trial.hall.visitors.at(id) == party.hall.visitors.at(id))
+      expect trial.attempt(guest, :in_room(:look)) == table
+    }
+  }
 }
 
 // ## Crowds
