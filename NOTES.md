@@ -1,7 +1,7 @@
 # Notes
 
 ## Open questions about the spec
-- Should a preview show what a crank would score for my rivals? Its ticket asks for the `*` line of each wish that would come true, and the scores as the table would have them. A rival's line, or even their new score, would give away a wish that hasn't come true, against rule 5. So a preview counts only my own wishes, and shows each rival's score as it stands, a bot's too. Showing more would need an exception to rule 5.
+None.
 
 ## Rules that must always hold
 1. My wish scores only when everything it names is visible in the window at once, and then it does score.
@@ -34,10 +34,12 @@
 - `rooms` lists by name the 20 that have had a free seat the longest, and counts the rest. Anyone can join a room that has a free seat.
 - A key gets its seat until that's given up, which happens when its player is away and no game is being played. Taking a seat closes its earlier connection.
 - After that, the key of one of the last game's players gets its scores and winners and no seat, until a new game starts or the room is gone. Any other key is wrong, and closes the connection.
+- The `rejoin` line for the seat that I'm in gets `You're already in that seat.` and then what `look` gives. It changes nothing, and only I read it. Any other `rejoin` while I'm seated is refused, and the connection stays open.
 - A room is gone once no person is in it, unless its unfinished game is being kept. Then `join` is refused as in any game, and `rooms` omits it. `quit` counts as being cut off, and not as `leave`.
 - A rival's `skip` before 300 seconds is refused with the seconds left, rounded up. Nobody can skip their own turn.
 - A bot or a hint knows the whole scroll, including the panels that the plan marks `?`. It takes no account of what a crank scores for its rivals.
 - `hint` gets `Hints are only for games against bots.` whenever another person has a seat, even between games.
+- A preview counts only its reader's wishes, and shows each rival's score as it stands, a bot's too.
 - A preview ends as `look` does, so if the player on turn is away, it has the reminder that they can be skipped.
 - Anyone in a room can dismiss any of its bots, even during the show. During a game, `dismiss` is refused whoever it names.
 - `bot` and `dismiss` refuse a name that isn't 1 to 12 letters or digits as `join` does. `dismiss` without just one name gets `Give a bot's name, as in: dismiss rex`.

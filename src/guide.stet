@@ -17,7 +17,8 @@ pub const commands: Str = """
   skip                    crank one notch for a rival who is away, or whose
                           turn has lasted five minutes
   show                    watch the last game's show again
-  leave                   leave the room
+  leave                   leave the room. Be careful with this command:
+                          a game ends for good once every person has typed it
   rejoin ROOM KEY         take your seat back after leaving or being cut off
   quit                    hang up
 

@@ -183,6 +183,7 @@ fn Hall.check_unseated(self, id: VisitorId) {
 }
 
 fn Hall.rejoin(edit self, edit tx: Tx, id: VisitorId, room: Name, key: Str) -> List<Notice> {
+  if @rooms.get(room)?.reply_to_own_key(id, key) is some(text) { return [Notice { to: id, text }] }
   @check_unseated(id)
   @drop_if_abandoned(room)
   seat = @rooms.get(room)?.seat_with_key(key) else {

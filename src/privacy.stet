@@ -189,6 +189,21 @@ pub fn rejoin_hides_wishes(
   )
 }
 
+pub proof fn own_key_hides_wishes(
+  one: Room,
+  other: Room,
+  owner: Size,
+  visitor: VisitorId,
+  key: Str,
+) {
+  require one.differs_only_in_wishes(other, owner), one.seats[owner].visitor != visitor
+  claim one.reply_to_own_key(visitor, key) == other.reply_to_own_key(visitor, key)
+
+  if one.seat_with_key(key) is some(seat) and seat != owner {
+    look_hides_wishes(one, other, owner, seat)
+  }
+}
+
 pub fn leave_hides_wishes(
   edit one: Room,
   edit other: Room,

@@ -192,6 +192,15 @@ pub fn Room.result_for(self, key: Str) -> Text? {
   "That game is over.\n{screen.outcome(game)}Type join {@name} NAME, and then show, to watch it.\n"
 }
 
+// What a visitor is told if the key is for the seat that they're in.
+pub fn Room.reply_to_own_key(self, visitor: VisitorId, key: Str) -> Text? {
+  claim (result is not none) == (@seat_with_key(key) is some(own) and @visitors()[own] == visitor)
+
+  seat = try @seat_with_key(key)
+  if @seats[seat].visitor != visitor { return none }
+  "You're already in that seat.\n{@look(seat)}"
+}
+
 pub fn Room.visitor_in(self, seat: Size) -> VisitorId? { @seats[seat].visitor }
 
 pub fn Room.rejoin(edit self, visitor: VisitorId, seat: Size, now: MonotonicTime) -> List<Notice> {
