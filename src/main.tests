@@ -1,7 +1,7 @@
 // These tests run the real main on a simulated network and clock.
 import tasks
 import server/scenarios { checkpoint, close, send_sigterm, wait, write_bytes }
-import ./clients { receive, send, wait_until, with_server }
+import ./clients { receive, receive_at, send, wait_until, with_server }
 import ./fixtures { ending_in, word_after }
 import ./outbox { max_outbox_size }
 
@@ -180,13 +180,15 @@ test "a turn can be skipped at once only while its player is away" {
   })
 }
 
+const silent_too_long = "! You were silent for too long.\n"
+
 test "a player who goes silent is away after half an hour" {
   with_server(() => {
     _ = start_game()
     wait(20m)
     _ = send("bo", "\n")
     wait(11m)
-    expect receive("ann") == "! You were silent for too long.\n"
+    expect receive("ann") == silent_too_long
     expect receive("bo").starts_with("ann is away.")
   })
 }
@@ -199,6 +201,46 @@ test "neither news from the room nor half a line keeps a silent player at the ta
     _ = send("ann", "crank 1\n")
     wait(11m)
     expect send("ann", "skip\n").contains("ann cranks 1 notch for bo.")
+  })
+}
+
+test "my half hour of silence starts again with a game, but not with a newcomer" {
+  with_server(() => {
+    joined = Clock.monotonic()
+    _ = send("ann", "join attic ann\n")
+    wait_until(joined + 29m + 50s)
+    is_started = each(true, false)
+    _ = send("bo", "join attic bo\n{if is_started { "start\n" } else { "" }}")
+    _ = receive("ann")
+    if is_started {
+      wait_until(joined + 30m + 10s)
+      expect send("bo", "skip\n") == too_soon("ann", "280 seconds")
+      for minute in 31..60 {
+        wait_until(joined + 1m * minute)
+        _ = send("bo", "look\n")
+      }
+    }
+
+    expect receive_at("ann", joined + if is_started { 59m + 50s } else { 30m }) == silent_too_long
+  })
+}
+
+test "waiting quietly through four slow turns doesn't cost me mine" {
+  with_server(() => {
+    names = ["ann", "bo", "cy", "di", "ed"]
+    for name in names { _ = send(name, "join attic {name}\n") }
+    began = Clock.monotonic()
+    _ = send("ann", "start\ncrank 1\n")
+    for seat in 1..4 {
+      wait_until(began + 8m * seat)
+      _ = send(names[seat], "crank 1\n")
+    }
+
+    wait_until(began + 32m)
+    expect send("ed", "crank 1\n").ends_with("It's ann's turn.\n")
+    expect send("bo", "skip\n").ends_with(too_soon("ann", "300 seconds"))
+    expect send("ann", "crank 1\n").ends_with("It's bo's turn.\n")
+    for name in names { expect not receive(name).contains(" is away") }
   })
 }
 
