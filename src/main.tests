@@ -18,7 +18,7 @@ test "a visitor is greeted, and can quit with either line ending" {
 
 test "a shutdown tells an idle visitor, and doesn't wait for them" {
   with_server(() => {
-    _ = receive("ann")
+    _ = send("ann", each("", "lo"))
     since = checkpoint()
     send_sigterm()
     expect since.exit_codes() == [0]
@@ -263,6 +263,27 @@ test "a player who is cut off for a long line is away" {
   })
 }
 
+test "an unfinished line is cut off once it has no room for a CR and LF" {
+  with_server(() => {
+    _ = receive("ann")
+    expect send("ann", "{" ".repeat(252)}quit") == ""
+    if each(true, false) {
+      expect send("ann", "\r") == ""
+      expect send("ann", "\n") == "Goodbye.\n"
+    } else {
+      expect send("ann", each("  ", "\r ")) == "! That line is too long.\n"
+    }
+  })
+}
+
+test "a web page's request is hung up on before any of its lines is run" {
+  with_server(() => {
+    _ = receive("page")
+    reply = write_bytes("page", "POST / HTTP/1.1\r\nHost: x\r\n\r\njoin attic eve\n", 1s)
+    expect reply.bytes() == "" and reply.is_closed()
+  })
+}
+
 test "one player can finish a game that the other has left, and then start another" {
   with_server(() => {
     _ = start_game()
@@ -461,6 +482,103 @@ test "when a slow player cranks just as two others skip, one turn is played" {
 test "help and rules say when a turn can be skipped" {
   with_server(() => {
     expect send("ann", each("help\n", "rules\n")).contains("turn has lasted five minutes")
+  })
+}
+
+// ## Silence
+
+type Happening =
+  | my_line
+  | my_half_line
+  | rivals_look
+  | rivals_swap
+  | rivals_return
+  | rivals_start
+  | end_of_turn
+  | strangers_visit
+
+// In sevens of minutes, so that any turn can be skipped, and nothing happens just as time is up.
+type Gap = Int where 1 <= it <= 4
+
+test "I'm cut off just 30 minutes after my last input, or the start of the last turn if that's later" (
+  is_nearly_over: Bool,
+  happenings: [(Gap, Happening); 8],
+) {
+  with_server(() => {
+    rejoin = start_game_with_keys().1
+    var turns = if is_nearly_over { 18 } else { 0 }
+    for turn in 0..turns { _ = send(["ann", "bo"][turn % 2], "crank 1\n") }
+    var time = Clock.monotonic(), deadline = time + 30m
+    _ = send("ann", "look\n")
+
+    for index, (gap, happening) in happenings {
+      time += 7m * gap
+      if time > deadline { break }
+      wait_until(time - 1m)
+      expect not receive("ann").contains(silent_too_long)
+      wait_until(time)
+      is_playing = turns < 20
+      (sender, text) = match happening {
+        :my_line => ("ann", "look\n")
+        :my_half_line => ("ann", " ")
+        :rivals_look => ("bo", "look\n")
+        :rivals_swap => ("bo", "swap 1\n")
+        :rivals_return => ("bo", if is_playing { "leave\n{rejoin}" } else { "\n" })
+        :rivals_start => ("bo", "start\n")
+        :end_of_turn => ("bo", ["skip\n", "crank 1\n"][turns % 2])
+        :strangers_visit => ("cy{index}", "join attic cy\nquit\n")
+      }
+
+      _ = send(sender, text)
+      if happening is :rivals_start and not is_playing { (turns, deadline) = (0, time + 30m) }
+      if happening is :end_of_turn and is_playing {
+        turns += 1
+        if turns < 20 { deadline = time + 30m }
+      }
+
+      if sender == "ann" { deadline = time + 30m }
+      _ = send("bo", "look\n")
+    }
+
+    wait_until(deadline - 1m)
+    expect not receive("ann").contains(silent_too_long)
+    expect receive_at("ann", deadline) == silent_too_long
+  })
+}
+
+test "each piece of a line starts my half hour again, even outside any room" {
+  with_server(() => {
+    _ = send("ann", "l")
+    wait(20m)
+    typed = Clock.monotonic()
+    _ = write_bytes("ann", "o", 0s)
+    expect receive_at("ann", typed + 30m) == silent_too_long
+  })
+}
+
+test "a bot's turn, and the one after it, start my half hour again" {
+  with_server(() => {
+    began = Clock.monotonic()
+    _ = send("ann", "join attic ann\nbot rex easy\nbot max easy\nstart\ncrank 1\n")
+    wait(1m)
+    _ = receive("ann")
+    expect receive_at("ann", began + 30m + 4s) == silent_too_long
+  })
+}
+
+test "if my half hour runs out during the show, I'm cut off only once it has ended" {
+  with_server(() => {
+    _ = start_game()
+    for turn in 0..18 { _ = send(["ann", "bo"][turn % 2], "crank 1\n") }
+    began = Clock.monotonic()
+    _ = send("ann", "crank 1\n")
+    wait(20m)
+    _ = send("bo", "look\n")
+    wait_until(began + 29m + 50s)
+    _ = send("bo", "crank 1\n")
+    wait(1m)
+    seen = receive("ann")
+    expect seen.count("Scene ") == 21 and seen.ends_with("for a new game.\n{silent_too_long}")
   })
 }
 
