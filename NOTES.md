@@ -45,5 +45,6 @@ None.
 - `bot` and `dismiss` refuse a name that isn't 1 to 12 letters or digits as `join` does. `dismiss` without just one name gets `Give a bot's name, as in: dismiss rex`.
 - Any input stops the show for that viewer. `start` is refused until each player has finished or stopped the show that ended their game. A new game does stop a replay.
 - A connection is closed after 30 minutes of silence, a line of over 256 bytes, a minute of refusing output, or falling 64 KB behind.
+- My 30 minutes of silence start again with any input of mine, even half a line, and whenever a turn begins in my game, whoever's it is. Nothing else restarts them, not even the last crank. If they run out during my show, it plays to its end first.
 - After a burst of 100 lines, a connection's lines are run at 20 a second.
 - After a burst of 60, each seat can be joined, rejoined or given to a bot 10 times a second. A faster try is refused, which one connection alone can't cause.

@@ -60,6 +60,11 @@ pub fn Hall.depart(edit self, edit tx: Tx, id: VisitorId) {
   @visitors.remove(id)
 }
 
+// When the latest turn began in a visitor's room, if they're in one.
+pub fn Hall.turn_began(self, id: VisitorId) -> MonotonicTime? {
+  @rooms.at(try @visitors.at(id).room).turn_began
+}
+
 // ## Mail
 
 pub fn mail_key(id: VisitorId) -> tasks.Notify { mail_added.derive(Int(id)) }

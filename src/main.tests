@@ -18,7 +18,7 @@ test "a visitor is greeted, and can quit with either line ending" {
 
 test "a shutdown tells an idle visitor, and doesn't wait for them" {
   with_server(() => {
-    _ = send("ann", each("", "lo"))
+    _ = send("ann", each("", "lo", "\n", "\nlo"))
     since = checkpoint()
     send_sigterm()
     expect since.exit_codes() == [0]
@@ -265,7 +265,7 @@ test "a player who is cut off for a long line is away" {
 
 test "an unfinished line is cut off once it has no room for a CR and LF" {
   with_server(() => {
-    _ = receive("ann")
+    _ = send("ann", each("", "\n"))
     expect send("ann", "{" ".repeat(252)}quit") == ""
     if each(true, false) {
       expect send("ann", "\r") == ""
@@ -548,7 +548,7 @@ test "I'm cut off just 30 minutes after my last input, or the start of the last 
 
 test "each piece of a line starts my half hour again, even outside any room" {
   with_server(() => {
-    _ = send("ann", "l")
+    _ = send("ann", each("l", "rooms\nl"))
     wait(20m)
     typed = Clock.monotonic()
     _ = write_bytes("ann", "o", 0s)

@@ -45,7 +45,8 @@ pub type Room {
   name: Name,
   seats: List<Seat> = [],  // During a game, these are in the same order as its players.
   game: Game? = none,
-  turn_began: MonotonicTime = MonotonicTime.distant_past(),
+  // When the latest turn began, even if its game has since ended.
+  pub readonly turn_began: MonotonicTime = MonotonicTime.distant_past(),
   last_departure: MonotonicTime = MonotonicTime.distant_past(),
   last_game: Game? = none,  // Kept for its show, until the next game starts.
   // The keys of the latest game's players, which outlast their seats.
@@ -312,9 +313,13 @@ pub fn Room.run(
       })
   }
 
-  // The clock starts with each turn, and no other command restarts it.
+  // The clock starts with each turn, and no other command restarts it. The last crank begins none.
   claim @turn_began
-    == if succeeds and command is :start | :skip | :move(:crank(_)) { now } else { old @turn_began }
+    == if succeeds and command is :start | :skip | :move(:crank(_)) and @game is not none {
+      now
+    } else {
+      old @turn_began
+    }
 
   // No game is started over one that's being played, or over its show.
   claim if command is :start {
@@ -529,7 +534,7 @@ fn Room.play(edit self, play: Play, now: MonotonicTime) -> List<Notice> {
 
   edit game = @game else fail no_game
   make_move(edit game, play.mover, play.move)
-  if play.move is :crank(_) { @turn_began = now }
+  if play.move is :crank(_) and not game.is_over() { @turn_began = now }
   notices = announce(@seats, game, play)
   if game.is_over() {
     @last_game = @game.take()
@@ -706,9 +711,10 @@ pub fn Room.play_bot(edit self, now: MonotonicTime) -> List<Notice> {
       and @has_reached(after, old @seats)
   }
 
-  // That ends one turn, and starts the next one's clock.
+  // That ends one turn, and starts the clock of the next, if there is one.
   claim if is_due and old @game is some(before) and (old self).level_on_turn() is not none {
-    @latest_game()?.turns_taken == before.turns_taken + 1 and @turn_began == now
+    @latest_game()?.turns_taken == before.turns_taken + 1
+      and @turn_began == if @game is none { old @turn_began } else { now }
   }
 
   game = @game else return []
@@ -727,7 +733,7 @@ fn Room.play_turn(edit self, moves: [Move], now: MonotonicTime) -> List<Notice> 
       and result == told
       and @has_reached(after, old @seats)
       and after.turns_taken == before.turns_taken + 1
-      and @turn_began == now
+      and @turn_began == if @game is none { old @turn_began } else { now }
   }
 
   game = @game else fail no_game
@@ -739,7 +745,7 @@ fn Room.play_turn(edit self, moves: [Move], now: MonotonicTime) -> List<Notice> 
       and notices == told
       and @has_reached(after, old @seats)
       and after.turns_taken == before.turns_taken + Int(index == moves.size)
-    invariant index < moves.size or @turn_began == now
+    invariant @turn_began == if index < moves.size or @game is none { old @turn_began } else { now }
 
     notices.append(@play(Play { mover, move }, now))
   }

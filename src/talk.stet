@@ -10,13 +10,14 @@ import ./protocol
 import ./show
 
 const max_line_size = 256
+const max_silence = 30m
 const greeting = "Welcome to The Cranked Landscape.\nType join ROOM NAME to sit down, rules to learn the game, or help.\n"
 
 // Far faster than anyone types, but too slow to overflow a rival's outbox and get them cut off.
 const pace = rate_limit.BucketLimit { n: 20, per: 1s, burst: 100 }
 
 pub const options: listener.Options = listener.Options {
-  idle_timeout: 30m,  // Long enough to wait through four other players' turns.
+  idle_timeout: max_silence,
   shutdown_timeout: 4s,
   files_per_connection: 0,
   memory_per_connection: 3 * max_outbox_size,  // One outbox fills while another is being sent.
@@ -41,6 +42,13 @@ pub fn handle_connection(edit connection: listener.Connection) {
 
   visit = Visit { id: shared_state.change(Shared, (hall, _) => hall.arrive()) }
   connection.send(greeting)
+
+  // A full listener can evict a newcomer from this wait, and not from those in `converse`.
+  connection.mark_idle()
+  while not has_line(connection.buffered()) { connection.fill_buffer() }
+
+  // The listener knows nothing of turns, so `converse` times silence.
+  connection.idle_timeout = forever
   converse(edit connection, visit.id)
 }
 
@@ -50,6 +58,7 @@ data Playhead { next_frame: Size, due: MonotonicTime }
 fn converse(edit connection: listener.Connection, id: VisitorId) {
   var playhead: Playhead? = none
   var allowance = rate_limit.Bucket.full(pace, Clock.monotonic())
+  var last_input = Clock.monotonic()
   loop {
     mail = shared_state.change(Shared, (hall, _) => hall.take_mail(id))
     connection.send(mail.text)
@@ -72,10 +81,32 @@ fn converse(edit connection: listener.Connection, id: VisitorId) {
       continue
     }
 
-    line = connection.read_line_or(max_line_size, mail_key(id), () => has_mail(id)) else continue
-    keep_pace(edit connection, edit allowance)
-    run_line(id, line)
+    if has_line(connection.buffered()) {
+      line = connection.read_line(max_line_size)
+      last_input = Clock.monotonic()
+      keep_pace(edit connection, edit allowance)
+      run_line(id, line)
+      continue
+    }
+
+    time_left = silence_left(id, last_input)
+    match connection.wait_for_more_input_or(mail_key(id), time_left, () => has_mail(id)) {
+      :input => last_input = Clock.monotonic()
+      :condition_met => {}
+      // A turn may have begun just as the time ran out.
+      :timed_out => if silence_left(id, last_input) <= 0s { fail listener.EndReason.idle }
+    }
   }
+}
+
+// Whether `read_line` would return a line, or refuse it as too long, without waiting.
+fn has_line(input: [u8]) -> Bool { input.has('\n') or input.size >= max_line_size + "\r\n".size }
+
+// A visitor's silence counts from their last input, or from the start of the latest turn in their
+// room if that's later.
+fn silence_left(id: VisitorId, last_input: MonotonicTime) -> Duration {
+  turn_began = shared_state.read(Shared, hall => hall.turn_began(id)) else last_input
+  max(last_input, turn_began) + max_silence - Clock.monotonic()
 }
 
 fn keep_pace(edit connection: listener.Connection, edit allowance: rate_limit.Bucket) {
