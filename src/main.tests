@@ -426,6 +426,35 @@ test "a player who is cut off as the game ends learns who won, and how to see th
   })
 }
 
+test "a player whose line went dead unnoticed gets their seat back, and learns who won" {
+  with_server(() => {
+    rejoin = start_game_with_key()
+    for turn in 0..20 { _ = send(["ann", "bo"][turn % 2], "crank 1\n") }
+    wait(each(1s, 90s))
+    _ = send("bo", "\n")
+    _ = receive("phone")
+    expect send("phone", rejoin) == """
+      ann is back.
+      In attic: ann, bo.
+      That game is over.
+      Scores: ann 0, bo 0
+      ann and bo share the win!
+      Type show to watch it, or start for a new game.
+
+      """
+    expect receive("bo") == "ann is back.\n"
+    wait(1m)
+    expect receive("phone") == ""
+    _ = send("phone", "show\n")
+    wait(1m)
+    expect receive("phone").count("Scene ") == 21
+
+    key = word_after(send("cy", "join attic cy\n"), "rejoin attic ")
+    _ = receive("laptop")
+    expect send("laptop", "rejoin attic {key}\n") == "cy is back.\nIn attic: ann, bo, cy.\n"
+  })
+}
+
 // ## Slow turns
 
 test "a turn can be skipped after five minutes, whatever its player has done in them" {
