@@ -182,7 +182,10 @@ fn check_keys(during: [(Guest, Step)], after: [(Guest, Step)]) {
     for key, owner in owners {
       reply = party.probe(:rejoin("attic", key))
       if seated.has(key) {
-        expect reply.text.starts_with("p{owner} is back.\n")
+        expect reply.text.starts_with("p{owner} is back.\n") and reply.cue is :carry_on
+        hint = "Type show to watch it, or start for a new game.\n"
+        result = if played.has(key) { ending.map(text => "{text}{hint}") } else { none }
+        expect reply.text.cut_text("That game is over.\n").1 == result
       } else if played.has(key) {
         hint = "Type join attic NAME, and then show, to watch it.\n"
         expect reply == Outbox { text: "That game is over.\n{ending else ""}{hint}" }
@@ -193,7 +196,7 @@ fn check_keys(during: [(Guest, Step)], after: [(Guest, Step)]) {
   }
 }
 
-test "a player's key gets their seat, or else the result, for as long as the room has their game" (
+test "a player's key gets their seat while it's kept, and the result while the room has their show" (
   during: List<(Guest, Step)>,
   after: List<(Guest, Step)>,
 ) {

@@ -214,6 +214,16 @@ pub fn Room.rejoin(edit self, visitor: VisitorId, seat: Size, now: MonotonicTime
   claim every index, other in old @seats { @seats[index].holder == other.holder }
   claim if fails { identical(self, old self) }
 
+  // While the room has my game's show, coming back tells me who won.
+  claim if succeeds
+      and @last_game is some(game)
+      and @seats[seat].key() is some(key)
+      and @player_keys.has(key) {
+    result.last() is some(notice)
+      and notice.to == visitor
+      and notice.text.contains(screen.outcome(game))
+  }
+
   // Only the first player back to an empty game restarts the turn's clock.
   claim @turn_began
     == if succeeds and (old @seats).all(other => other.visitor is none) {
