@@ -20,6 +20,7 @@ None.
 14. A bot never holds up a game that someone is in, and never plays on in one that's empty.
 15. A preview changes nothing, and only I read it.
 16. A preview's window, and the points that it gives me, are just what I'd get if that crank came next.
+17. While the room has my game's show, coming back with my key tells me who won.
 
 ## Other rules
 - Turns go in the order that players joined, and anyone in the room can start the game.
@@ -33,7 +34,7 @@ None.
 - A room's or a player's name is 1 to 12 ASCII letters or digits. All input is read as lower case.
 - `rooms` lists by name the 20 that have had a free seat the longest, and counts the rest. Anyone can join a room that has a free seat.
 - A key gets its seat until that's given up, which happens when its player is away and no game is being played. Taking a seat closes its earlier connection.
-- After that, the key of one of the last game's players gets its scores and winners and no seat, until a new game starts or the room is gone. Any other key is wrong, and closes the connection.
+- Until a new game starts or the room is gone, the key of one of the last game's players gets its scores and winners, whether or not it still gets a seat. No show begins by itself, and `start` doesn't wait for them. Any other key that has no seat is wrong, and closes the connection.
 - The `rejoin` line for the seat that I'm in gets `You're already in that seat.` and then what `look` gives. It changes nothing, and only I read it. Any other `rejoin` while I'm seated is refused, and the connection stays open.
 - A room is gone once no person is in it, unless its unfinished game is being kept. Then `join` is refused as in any game, and `rooms` omits it. `quit` counts as being cut off, and not as `leave`.
 - A rival's `skip` before 300 seconds is refused with the seconds left, rounded up. Nobody can skip their own turn.

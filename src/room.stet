@@ -188,9 +188,14 @@ pub fn Room.seat_with_key(self, key: Str) -> Size? {
 pub fn Room.result_for(self, key: Str) -> Text? {
   claim (result is not none) == (@last_game is not none and @player_keys.any(own => own == key))
 
+  "{try @ending_for(key)}Type join {@name} NAME, and then show, to watch it.\n"
+}
+
+// How the last game ended, if this key played in it.
+fn Room.ending_for(self, key: Str) -> Text? {
   game = try @last_game
   if not @player_keys.any(own => sha256.constant_time_eq(own, key)) { return none }
-  "That game is over.\n{screen.outcome(game)}Type join {@name} NAME, and then show, to watch it.\n"
+  "That game is over.\n{screen.outcome(game)}"
 }
 
 // What a visitor is told if the key is for the seat that they're in.
@@ -236,8 +241,12 @@ pub fn Room.rejoin(edit self, visitor: VisitorId, seat: Size, now: MonotonicTime
   if @is_empty() { @turn_began = now }
   @seats[seat].visitor = visitor
   @seats[seat].is_watching = false  // The show was playing on their old connection.
-  tell_each(@seats, _ => "{@seats[seat].name} is back.\n")
-    + [Notice { to: visitor, text: @look(seat) }]
+  var text = @look(seat)
+  if @seats[seat].key() is some(key) and @ending_for(key) is some(ending) {
+    text.add("{ending}Type show to watch it, or start for a new game.\n")
+  }
+
+  tell_each(@seats, _ => "{@seats[seat].name} is back.\n") + [Notice { to: visitor, text }]
 }
 
 fn Room.spend_allowance(edit self, seat: Size, now: MonotonicTime) {
