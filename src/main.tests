@@ -1,6 +1,6 @@
 // These tests run the real main on a simulated network and clock.
 import tasks
-import server/scenarios { checkpoint, close, send_sigterm, wait, write_bytes }
+import server/scenarios { checkpoint, close, send_sigterm, wait, write_bytes, write_bytes_until }
 import ./clients { receive, receive_at, send, wait_until, with_server }
 import ./fixtures { ending_in, word_after }
 import ./outbox { max_outbox_size }
@@ -837,6 +837,69 @@ test "a new game can start however the last viewer's show ends" {
     }
 
     expect send("bo", "start\n").contains("bo starts the game.")
+  })
+}
+
+test "a stray line gets its usual answer, and doesn't cost me the show" {
+  with_server(() => {
+    play_to_the_end()
+    expect send("ann", "preview 1\n") == "! No game is being played. Type start to begin one.\n"
+    expect send("ann", "previwe\n") == "! That isn't a command. Type help for the list.\n"
+    expect send("bo", "\n") == "The show stops.\n"
+    expect send("bo", "start\n") == "! ann is still watching the show.\n"
+    wait(1m)
+    seen = receive("ann")
+    expect seen.count("Scene ") == 21 and seen.contains("~ The End ~")
+    expect send("bo", "start\n").starts_with("bo starts the game.\n")
+  })
+}
+
+fn read_until(connection: Str, text: Str) -> Text {
+  write_bytes_until(connection, "", 1m, reply => reply.bytes().contains(text)).bytes().utf8_lossy()
+}
+
+// Sends text, and returns all that arrives before this time.
+fn send_until(connection: Str, text: Str, time: MonotonicTime) -> Text {
+  write_bytes_until(connection, text, time - Clock.monotonic(), _ => false).bytes().utf8_lossy()
+}
+
+test "an empty line, start, show, leave or quit stops my show or replay, once it's finished" {
+  with_server(() => {
+    play_to_the_end()
+    _ = send("bo", "\n")
+    if each(true, false) { _ = send("ann", "show\n") }
+    (line, answer) = each(
+      ("", ""),
+      (" \r", ""),
+      ("start", "ann starts the game.\n"),
+      ("show", "The lamp is lit"),
+      ("leave", "You leave the room.\n"),
+      ("QUIT", "Goodbye.\n"),
+    )
+    expect send("ann", line) == ""
+    expect read_until("ann", "Scene 3 ").count("Scene ") == 3
+    expect send("ann", "\n").starts_with("The show stops.\n{answer}")
+    wait(1m)
+    expect receive("ann").count("Scene ") == if line == "show" { 21 } else { 0 }
+  })
+}
+
+test "half a line, and then 50 lines a second, leave my show whole and on time" {
+  with_server(() => {
+    _ = start_game()
+    for turn in 0..19 { _ = send(["ann", "bo"][turn % 2], "crank 1\n") }
+    _ = send("ann", "lo")
+    the_end = Clock.monotonic() + 25s
+    _ = send("bo", "crank 1\n")
+    var seen = read_until("ann", "Scene 3 ")
+    expect send("ann", "ok\n") == "In attic: ann, bo.\n"
+    while Clock.monotonic() < the_end + 1s {
+      seen.add(send_until("ann", "look\n", Clock.monotonic() + 20ms))
+    }
+
+    whole = receive("bo")
+    expect whole.count("Scene ") == 21 and whole.contains("~ The End ~")
+    expect seen.replace("In attic: ann, bo.\n", "").ends_with(whole)
   })
 }
 
