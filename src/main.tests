@@ -923,3 +923,59 @@ test "if I just watch, I get the whole show, whatever the others do" (heckles: [
     expect headings.join("\n") == "{titles}\n~ The End ~"
   })
 }
+
+// Every command that doesn't ask to stop the show, and lines that nearly do.
+const remarks: List<Text> = [
+  "help\n",
+  "rules\n",
+  "rooms\n",
+  "join barn ann\n",
+  "rejoin attic 0\n",
+  "bot rex easy\n",
+  "dismiss rex\n",
+  "look\n",
+  "hint\n",
+  "preview 1\n",
+  "skip\n",
+  "paint tree near 2\n",
+  "swap 1\n",
+  "crank 1\n",
+  "start now\n",
+  "shows\n",
+  "lo\nlo",
+]
+
+// One more than those, for the sender's own rejoin line.
+type Remark = Int where 0 <= it <= remarks.size
+type Repeats = Int where 0 <= it <= 50
+
+test "whatever else I send, and however fast, each scene comes whole and just when it's due" (
+  is_replay: Bool,
+  chatter: [(Remark, Repeats); 22],
+) {
+  with_server(() => {
+    rejoin = start_game_with_key()
+    for turn in 0..19 { _ = send(["ann", "bo"][turn % 2], "crank 1\n") }
+    var due = Clock.monotonic() + 4s
+    _ = send("bo", "crank 1\n")
+    if is_replay {
+      due = Clock.monotonic() + 4s
+      _ = send("ann", "show\n")
+    }
+
+    var scenes = List<Text>()
+    for index, (remark, repeats) in chatter {
+      lines = (remarks.get(remark) else rejoin).repeat(repeats)
+      answers = send_until("ann", lines, due - 2ms)
+      expect not answers.contains("\nScene ") and not answers.contains("The show stops.")
+      heard = send_until("ann", "", due + 2ms)
+      expect heard.contains(
+        if index < 21 { "\nScene {index + 1} of 21\n" } else { "\n~ The End ~\n" }
+      )
+      scenes.extend(windows_in(heard))
+      due += 1s
+    }
+
+    expect scenes == windows_in(receive("bo"))
+  })
+}
