@@ -11,7 +11,7 @@ None.
 5. Nobody else sees my wishes until they come true.
 6. While I'm at the table, nobody else can play my turn in its first five minutes, and after that they can only skip it. A move that's refused costs me nothing.
 7. A player who drops out or stops reading can't freeze the game for the rest of us. No player can hold up a game for more than five minutes a turn, if the others want to go on.
-8. If I'm there when the game ends, I get the whole show, unless I stop it.
+8. If I'm there when the game ends, I get the whole show, unless I ask to stop it.
 9. Within the limits on empty games, my key gets my seat back with the table just as it stood, even if we were all cut off.
 10. Nobody can work out my key.
 11. No two players in a room share a name.
@@ -44,7 +44,8 @@ None.
 - A preview ends as `look` does, so if the player on turn is away, it has the reminder that they can be skipped.
 - Anyone in a room can dismiss any of its bots, even during the show. During a game, `dismiss` is refused whoever it names.
 - `bot` and `dismiss` refuse a name that isn't 1 to 12 letters or digits as `join` does. `dismiss` without just one name gets `Give a bot's name, as in: dismiss rex`.
-- Any input stops the show for that viewer. `start` is refused until each player has finished or stopped the show that ended their game. A new game does stop a replay.
+- Only an empty or blank line, or the command `start`, `show`, `leave` or `quit`, stops my show or replay, even if that command is then refused. Any other line is answered between scenes, and neither hurries nor delays them. Half a line does nothing until it's finished.
+- `start` is refused until each player has finished or stopped the show that ended their game. A new game does stop a replay.
 - A connection is closed after 30 minutes of silence, a line of over 256 bytes, a minute of refusing output, or falling 64 KB behind.
 - My 30 minutes of silence start again with any input of mine, even half a line, and whenever a turn begins in my game, whoever's it is. Nothing else restarts them, not even the last crank. If they run out during my show, it plays to its end first.
 - After a burst of 100 lines, a connection's lines are run at 20 a second.

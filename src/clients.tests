@@ -1,5 +1,7 @@
 // Helpers for the tests that run the real main on a simulated network and clock.
+import net
 import random
+import tasks
 import server/scenarios { wait, write_bytes }
 import ./main
 
@@ -40,4 +42,18 @@ pub fn wait_until(time: MonotonicTime) { wait(time - Clock.monotonic()) }
 pub fn receive_at(connection: Str, time: MonotonicTime) -> Text {
   expect write_bytes(connection, "", time - 10ms - Clock.monotonic()).bytes() == ""
   write_bytes(connection, "", 20ms).bytes().utf8_lossy()
+}
+
+// A connection for tests that need exact times. The named ones wait on for 100 ms after any reply.
+pub fn dial() -> net.Conn { net.connect("127.0.0.1", 8090) }
+
+// Sends text, and returns all that arrives before this time.
+pub fn send_until(socket: net.Conn, text: Str, time: MonotonicTime) -> Text {
+  expect Net.write(socket, text) is :sent
+  var heard = List<u8>()
+  tasks.limit_waits(time - Clock.monotonic(), () => {
+    while Net.read(socket, edit heard, 4096) is :ok(_) {}
+  })
+
+  heard.utf8_lossy()
 }

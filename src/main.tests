@@ -1,7 +1,7 @@
 // These tests run the real main on a simulated network and clock.
 import tasks
 import server/scenarios { checkpoint, close, send_sigterm, wait, write_bytes, write_bytes_until }
-import ./clients { receive, receive_at, send, wait_until, with_server }
+import ./clients { dial, receive, receive_at, send, send_until, wait_until, with_server }
 import ./fixtures { ending_in, word_after }
 import ./outbox { max_outbox_size }
 
@@ -858,11 +858,6 @@ fn read_until(connection: Str, text: Str) -> Text {
   write_bytes_until(connection, "", 1m, reply => reply.bytes().contains(text)).bytes().utf8_lossy()
 }
 
-// Sends text, and returns all that arrives before this time.
-fn send_until(connection: Str, text: Str, time: MonotonicTime) -> Text {
-  write_bytes_until(connection, text, time - Clock.monotonic(), _ => false).bytes().utf8_lossy()
-}
-
 test "an empty line, start, show, leave or quit stops my show or replay, once it's finished" {
   with_server(() => {
     play_to_the_end()
@@ -886,15 +881,17 @@ test "an empty line, start, show, leave or quit stops my show or replay, once it
 
 test "half a line, and then 50 lines a second, leave my show whole and on time" {
   with_server(() => {
-    _ = start_game()
+    rejoin = start_game_with_key()
     for turn in 0..19 { _ = send(["ann", "bo"][turn % 2], "crank 1\n") }
-    _ = send("ann", "lo")
-    the_end = Clock.monotonic() + 25s
+    ann = dial()
+    _ = send_until(ann, "{rejoin}lo", Clock.monotonic() + 1s)
+    cranked = Clock.monotonic()
     _ = send("bo", "crank 1\n")
-    var seen = read_until("ann", "Scene 3 ")
-    expect send("ann", "ok\n") == "In attic: ann, bo.\n"
-    while Clock.monotonic() < the_end + 1s {
-      seen.add(send_until("ann", "look\n", Clock.monotonic() + 20ms))
+    var seen = send_until(ann, "", cranked + 6500ms)
+    expect seen.count("Scene ") == 3
+    expect send_until(ann, "ok\n", cranked + 6600ms) == "In attic: ann, bo.\n"
+    while Clock.monotonic() < cranked + 26s {
+      seen.add(send_until(ann, "look\n", Clock.monotonic() + 20ms))
     }
 
     whole = receive("bo")
@@ -954,28 +951,25 @@ test "whatever else I send, and however fast, each scene comes whole and just wh
   chatter: [(Remark, Repeats); 22],
 ) {
   with_server(() => {
-    rejoin = start_game_with_key()
+    rejoin = start_game_with_keys().1
     for turn in 0..19 { _ = send(["ann", "bo"][turn % 2], "crank 1\n") }
-    var due = Clock.monotonic() + 4s
-    _ = send("bo", "crank 1\n")
-    if is_replay {
-      due = Clock.monotonic() + 4s
-      _ = send("ann", "show\n")
-    }
+    bo = dial()
+    began = Clock.monotonic()
+    _ = send_until(bo, "{rejoin}crank 1\n{if is_replay { "show\n" } else { "" }}", began + 10ms)
 
     var scenes = List<Text>()
     for index, (remark, repeats) in chatter {
-      lines = (remarks.get(remark) else rejoin).repeat(repeats)
-      answers = send_until("ann", lines, due - 2ms)
+      due = began + 4s + 1s * index
+      answers = send_until(bo, (remarks.get(remark) else rejoin).repeat(repeats), due - 2ms)
       expect not answers.contains("\nScene ") and not answers.contains("The show stops.")
-      heard = send_until("ann", "", due + 2ms)
+      heard = send_until(bo, "", due + 2ms)
       expect heard.contains(
         if index < 21 { "\nScene {index + 1} of 21\n" } else { "\n~ The End ~\n" }
       )
       scenes.extend(windows_in(heard))
-      due += 1s
     }
 
-    expect scenes == windows_in(receive("bo"))
+    expect scenes
+      == windows_in(receive("ann").cut_text("Scene 1 ").1 else panic("the show has begun"))
   })
 }

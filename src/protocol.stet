@@ -31,6 +31,11 @@ pub type Command =
   | leave
   | in_room(RoomCommand)
 
+// Any other command is answered between scenes.
+pub fn Command.stops_show(self) -> Bool {
+  self is :nothing | :leave | :quit | :in_room(:start | :show)
+}
+
 // Why a line was turned down, in the words that its sender reads.
 pub data Refusal { reason: Text }
 

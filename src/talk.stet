@@ -6,7 +6,7 @@ import tasks
 import server/listener
 import ./hall { Shared, mail_key }
 import ./outbox { Notice, VisitorId, max_outbox_size }
-import ./protocol
+import ./protocol { Refusal }
 import ./show
 
 const max_line_size = 256
@@ -72,29 +72,32 @@ fn converse(edit connection: listener.Connection, id: VisitorId) {
     }
 
     connection.mark_idle()
-    if playhead is some(current) {
-      playhead = watch(edit connection, id, current)
-      if playhead is none {
-        shared_state.change(Shared, (hall, _) => hall.stop_watching(id))
-      }
-
+    if playhead is some(current) and current.due <= Clock.monotonic() {
+      playhead = send_frame(edit connection, id, current)
       continue
     }
 
     if has_line(connection.buffered()) {
       line = connection.read_line(max_line_size)
       last_input = Clock.monotonic()
-      keep_pace(edit connection, edit allowance)
-      run_line(id, line)
+      keep_pace(edit connection, id, edit allowance, edit playhead)
+      run_line(edit connection, id, line, edit playhead)
       continue
     }
 
-    time_left = silence_left(id, last_input)
-    match connection.wait_for_more_input_or(mail_key(id), time_left, () => has_mail(id)) {
+    // Silence never cuts a show short.
+    deadline = playhead?.due else silence_deadline(id, last_input)
+    match connection.wait_for_more_input_or(
+      mail_key(id),
+      deadline - Clock.monotonic(),
+      () => has_mail(id),
+    ) {
       :input => last_input = Clock.monotonic()
       :condition_met => {}
       // A turn may have begun just as the time ran out.
-      :timed_out => if silence_left(id, last_input) <= 0s { fail listener.EndReason.idle }
+      :timed_out => if playhead is none and silence_deadline(id, last_input) <= Clock.monotonic() {
+        fail listener.EndReason.idle
+      }
     }
   }
 }
@@ -104,45 +107,73 @@ fn has_line(input: [u8]) -> Bool { input.has('\n') or input.size >= max_line_siz
 
 // A visitor's silence counts from their last input, or from the start of the latest turn in their
 // room if that's later.
-fn silence_left(id: VisitorId, last_input: MonotonicTime) -> Duration {
+fn silence_deadline(id: VisitorId, last_input: MonotonicTime) -> MonotonicTime {
   turn_began = shared_state.read(Shared, hall => hall.turn_began(id)) else last_input
-  max(last_input, turn_began) + max_silence - Clock.monotonic()
+  max(last_input, turn_began) + max_silence
 }
 
-fn keep_pace(edit connection: listener.Connection, edit allowance: rate_limit.Bucket) {
+// Waits until the next line may run. The show goes on meanwhile.
+fn keep_pace(
+  edit connection: listener.Connection,
+  id: VisitorId,
+  edit allowance: rate_limit.Bucket,
+  edit playhead: Playhead?,
+) {
   while allowance.try_take(pace, Clock.monotonic()) is :wait(delay) {
-    connection.flush()
-    if tasks.sleep(delay) is not :woke { fail listener.EndReason.aborted }
+    if playhead is some(current) and current.due <= Clock.monotonic() + delay {
+      pause(edit connection, current.due - Clock.monotonic())
+      playhead = send_frame(edit connection, id, current)
+    } else {
+      pause(edit connection, delay)
+    }
   }
 }
 
-// Sends the next frame when it's due, unless mail or input comes first. Returns none if the show is
-// over for this visitor.
-fn watch(edit connection: listener.Connection, id: VisitorId, playhead: Playhead) -> Playhead? {
-  time_left = playhead.due - Clock.monotonic()
-  match connection.wait_for_input_or(mail_key(id), time_left, () => has_mail(id)) {
-    :condition_met => playhead
-    :input => {
-      connection.send("The show stops.\n")
-      none
-    }
-    :timed_out => {
-      frame = try shared_state.read(Shared, hall => hall.show_frame(id, playhead.next_frame))
-      connection.send(frame.text)
-      Playhead { next_frame: playhead.next_frame + 1, due: Clock.monotonic() + frame.time }
-    }
+fn pause(edit connection: listener.Connection, time: Duration) {
+  connection.flush()
+  if tasks.sleep(time) is not :woke { fail listener.EndReason.aborted }
+}
+
+// Returns none if the show is over for this visitor.
+fn send_frame(
+  edit connection: listener.Connection,
+  id: VisitorId,
+  playhead: Playhead,
+) -> Playhead? {
+  frame = shared_state.read(Shared, hall => hall.show_frame(id, playhead.next_frame)) else {
+    stop_watching(id)
+    return none
   }
+
+  connection.send(frame.text)
+  connection.flush()
+  Playhead { next_frame: playhead.next_frame + 1, due: Clock.monotonic() + frame.time }
+}
+
+fn stop_watching(id: VisitorId) {
+  shared_state.change(Shared, (hall, _) => hall.stop_watching(id))
 }
 
 fn has_mail(id: VisitorId) -> Bool { shared_state.read(Shared, hall => hall.has_mail(id)) }
 
 // People type these lines by hand, so a slip doesn't close the connection. The listener itself
 // closes one that a web page has opened.
-fn run_line(id: VisitorId, line: [u8]) {
-  shared_state.change(
-    Shared,
-    (hall, tx) => hall.run(edit tx, id, protocol.parse(line)),
-  ) catch refusal {
+fn run_line(
+  edit connection: listener.Connection,
+  id: VisitorId,
+  line: [u8],
+  edit playhead: Playhead?,
+) {
+  {
+    command = protocol.parse(line)
+    if playhead is not none and command.stops_show() {
+      playhead = none
+      stop_watching(id)
+      connection.send("The show stops.\n")
+    }
+
+    shared_state.change(Shared, (hall, tx) => hall.run(edit tx, id, command))
+  } catch Refusal(refusal) {
     notice = Notice { to: id, text: "! {refusal.reason}\n" }
     shared_state.change(Shared, (hall, tx) => hall.deliver(edit tx, [notice]))
   }
