@@ -1,4 +1,5 @@
 // These tests run the real main on a simulated network and clock.
+import net
 import tasks
 import server/scenarios { checkpoint, close, send_sigterm, wait, write_bytes, write_bytes_until }
 import ./clients { dial, receive, receive_at, send, send_until, wait_until, with_server }
@@ -709,6 +710,72 @@ test "a flood on one seat keeps nobody out of another, and its own only for a mo
     expect send("bo", "rejoin attic {keys[1]}\n").contains("bo is back.")
     expect receive("phone").contains("! That seat is changing hands too fast.")
     expect send("laptop", "rejoin attic {keys[0]}\n").contains("ann is back.")
+  })
+}
+
+// Each rival sends his two lines ten times a second, while ann reads 200 bytes as often.
+fn flood_slow_reader(ann: net.Conn, rivals: [net.Conn], lines: [[Text; 2]], seconds: Int) {
+  for _ in 0..seconds {
+    for half in 0..20 {
+      for index, rival in rivals { expect Net.write(rival, lines[index][half % 2]) is :sent }
+      _ = tasks.sleep(50ms)
+      if half % 2 == 0 {
+        var sip = List<u8>()
+        expect tasks.limit_waits(1us, () => Net.read(ann, edit sip, 200)) is :ok(_) | :timed_out
+      }
+    }
+
+    for rival in rivals { _ = send_until(rival, "", Clock.monotonic() + 1us) }
+  }
+}
+
+fn ask(socket: net.Conn, text: Str) -> Text { send_until(socket, text, Clock.monotonic() + 100ms) }
+
+// Returns the line that gets the seat back.
+fn sit_down(socket: net.Conn, name: Str) -> Text {
+  "rejoin attic {word_after(ask(socket, "join attic {name}\n"), "rejoin attic ")}\n"
+}
+
+test "rivals who keep leaving and rejoining can't cost a slow reader her turn" {
+  set_time_limit(120s)
+  with_server(() => {
+    ann = dial()
+    _ = sit_down(ann, "ann")
+    var rivals = List.filled_by(4, _ => dial())
+    keys = List.filled_by(4, index => sit_down(rivals[index], "longestname{index}"))
+    _ = ask(ann, "start\n")
+    rivals.truncate(each(4, 3))
+
+    lines = keys.map(key => ["leave\n", key])
+    flood_slow_reader(ann, rivals, lines, 280)
+    if rivals.size == 3 {
+      expect send("phone", keys[3]).contains("longestname3 is back.")
+    }
+
+    wait(1s)
+    expect ask(rivals[0], "{keys[0]}skip\n").contains("they're still here. You can skip them in")
+    flood_slow_reader(ann, rivals, lines, 320)
+    expect ask(ann, "crank 1\n").contains("\nann cranks 1 notch.\n")
+  })
+}
+
+test "strangers who keep coming and going can't cost a slow reader her seat" {
+  set_time_limit(120s)
+  with_server(() => {
+    ann = dial()
+    rejoin = sit_down(ann, "ann")
+    if each(true, false) {
+      lines = List.filled_by(4, index => ["join attic longestname{index}\n", "leave\n"])
+      flood_slow_reader(ann, lines.map(_ => dial()), lines, 600)
+    } else {
+      eve = dial()
+      _ = ask(eve, "join attic longestname0\nbot longestname1 hard\nbot longestname2 hard\n")
+      flood_slow_reader(ann, [eve], [["bot longestname3 hard\n", "dismiss longestname3\n"]], 600)
+    }
+
+    expect ask(ann, rejoin).contains("You're already in that seat.")
+    rounds = send("cy", "join barn cy\n" + "bot rex easy\ndismiss rex\n".repeat(20))
+    expect rounds.count("rex joins.") == 20 and rounds.count("rex leaves.") == 20
   })
 }
 
