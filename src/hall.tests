@@ -325,6 +325,73 @@ test "the 1,001st empty game drops the one that has been empty longest" with Sha
   }
 }
 
+// ## Floods
+
+type Prank = sit | leave | hang_up | bot | dismiss | ask(RoomCommand)
+
+// A rival of ann's. Every name is as long as it can be, so that the room's news is too.
+data Prankster { id: VisitorId, rejoin: Text = "" }
+
+fn Prankster.play(edit self, number: Guest, prank: Prank) {
+  match prank {
+    :sit => {
+      reply = run_line(@id, "join longestroom1 longestname{number}")
+      if reply.cut_text("mid-game: ").1 is some(rest) { @rejoin = rest.lines()[0] }
+      _ = run_line(@id, @rejoin)
+    }
+    :leave => _ = run_line(@id, "leave")
+    :hang_up => {
+      hang_up(@id)
+      @id = newcomer()
+    }
+    :bot => _ = run_line(@id, "bot longestbot0{number} hard")
+    :dismiss => _ = run_line(@id, "dismiss longestbot0{number}")
+    :ask(command) => shared_state.change(
+      Shared,
+      (hall, tx) => hall.run(edit tx, @id, :in_room(command)),
+    ) catch _ {}
+  }
+}
+
+test "whatever four rivals keep doing, one who reads 2 KB a second keeps up with it" (
+  pranks: [(Guest, Prank); 12],
+) with Shared = new() {
+  set_time_limit(120s)
+  var rivals = List.filled_by(4, _ => Prankster { id: newcomer() })
+  ann = newcomer()
+  _ = run_line(ann, "join longestroom1 longestname9")
+
+  // Each prank is followed by its opposite, so that a flood can go on.
+  undoing = pranks.map(
+    ((number, prank)) => (
+      number,
+      match prank {
+        :sit => Prank.leave
+        :leave | :hang_up => :sit
+        :bot => :dismiss
+        :dismiss => :bot
+        :ask(_) => prank
+      },
+    )
+  )
+
+  var sizes = List<Int>(), unread = 0
+  for _ in 0..60 {
+    for _ in 0..5 {
+      for (number, prank) in pranks + undoing { rivals[number].play(number, prank) }
+    }
+
+    size = run_line(ann, "").size
+    sizes.push(size)
+    expect unread + size < max_outbox_size
+    unread = max(unread + size - 2000, 0)
+    _ = tasks.sleep(1s)
+  }
+
+  // Once the bursts are over, she gains on the flood, however long it lasts.
+  expect sizes[30..].sum() < 30 * 2000
+}
+
 // ## Against a model
 
 type Trio = Int where 0 <= it < 3
