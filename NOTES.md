@@ -21,6 +21,7 @@ None.
 15. A preview changes nothing, and only I read it.
 16. A preview's window, and the points that it gives me, are just what I'd get if that crank came next.
 17. While the room has my game's show, coming back with my key tells me who won.
+18. If I'm here when my turn begins, neither silence nor a rival's flood costs me its first five minutes, provided I read 2 KB a second. Nothing that others send cuts off such a reader, even between games.
 
 ## Other rules
 - Turns go in the order that players joined, and anyone in the room can start the game.
@@ -49,4 +50,3 @@ None.
 - A connection is closed after 30 minutes of silence, a line of over 256 bytes, a minute of refusing output, or falling 64 KB behind.
 - My 30 minutes of silence start again with any input of mine, even half a line, and whenever a turn begins in my game, whoever's it is. Nothing else restarts them, not even the last crank. If they run out during my show, it plays to its end first.
 - After a burst of 100 lines, a connection's lines are run at 20 a second.
-- After a burst of 60, each seat can be joined, rejoined or given to a bot 10 times a second. A faster try is refused, which one connection alone can't cause.

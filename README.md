@@ -46,6 +46,8 @@ Once a turn has lasted five minutes, any other player may `skip` it, which crank
 
 If you're cut off, the `rejoin` line that you were given gets your seat back. Meanwhile the others can wait for you, or `skip` your turn at once. If the game has ended, that line tells you who won, for as long as the room has its show.
 
+Everyone in a room hears who comes and goes, so that's paced. Each seat takes 20 joins, rejoins or bots at once, and then one a second. A faster try is refused, even from one connection alone, but `leave` and `dismiss` never are. So nothing that others send can cut you off, if you read 2 KB a second.
+
 An unfinished game is kept for 30 minutes after its last person goes, unless every person last went by `leave`. The turn's five minutes start again when someone returns to it. The server keeps at most 1,000 empty games, and one more drops the one that has been empty longest. Everyone shares that limit, so one visitor who starts and drops enough games can push all the others out.
 
 ## Bots and hints

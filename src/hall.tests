@@ -166,7 +166,7 @@ fn check_keys(during: [(Guest, Step)], after: [(Guest, Step)]) {
   var party = Party()
   for (guest, step) in opening + during + finish + after {
     party.take_step(guest, step)
-    _ = tasks.sleep(100ms)  // So that `seat_pace` never refuses a probe.
+    _ = tasks.sleep(1s)  // So that `seat_pace` never refuses a probe.
     if party.rejoins[guest] is :rejoin("attic", key) { owners[key] = guest }
     room = party.hall.rooms.get("attic")
     seated = owners.keys().filter(key => room?.seat_with_key(key) is not none)
@@ -401,9 +401,9 @@ type Act = leave | hang_up | rejoin | swap | crank | skip | everyone_goes
 // These add up to each limit exactly, and to just under it. None is short enough for a rejoin to be
 // refused by `seat_pace`.
 table Pause  | length: Duration {
-  moment     | 100ms
-  near_turn  | 5m - 100ms
-  near_limit | 30m - 100ms
+  moment     | 1001ms
+  near_turn  | 5m - 1001ms
+  near_limit | 30m - 1001ms
 }
 
 // One game's turns and absences, as README.md gives them.

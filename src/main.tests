@@ -86,14 +86,22 @@ test "a full room is offered again once a seat is free" {
   })
 }
 
+const too_fast = "! That seat is changing hands too fast. Try again in a moment.\n"
+
 test "a flood of lines reaches the room slowly, and none is lost" {
   with_server(() => {
     _ = send("ann", "join attic ann\n")
     _ = write_bytes("bo", "join attic bo\nleave\n".repeat(150), 0s)
     wait(5s)
-    expect (write_bytes("ann", "", 1ms).bytes().utf8_lossy().count("bo joins") - 100).abs() <= 2
+    early = write_bytes("bo", "", 1ms).bytes().utf8_lossy()
+    expect (early.count("bo joins") + early.count(too_fast) - 100).abs() <= 2
     wait(6s)
-    expect receive("bo").count("You leave the room.") == 150
+
+    // The seat takes 20 joins at once, and then one a second. Each of those can leave.
+    all = early + receive("bo")
+    joins = receive("ann").count("bo joins")
+    expect (joins - 30).abs() <= 1 and all.count("You leave the room.") == joins
+    expect all.count(too_fast) == 150 - joins and all.count("! First sit down") == 150 - joins
   })
 }
 
@@ -708,7 +716,8 @@ test "a flood on one seat keeps nobody out of another, and its own only for a mo
     _ = write_bytes("ann", "leave\nrejoin attic {keys[0]}\n".repeat(49), 0s)
     _ = write_bytes("phone", "rejoin attic {keys[0]}\nleave\n".repeat(49), 0s)
     expect send("bo", "rejoin attic {keys[1]}\n").contains("bo is back.")
-    expect receive("phone").contains("! That seat is changing hands too fast.")
+    expect receive("phone").contains(too_fast)
+    wait(1s)
     expect send("laptop", "rejoin attic {keys[0]}\n").contains("ann is back.")
   })
 }

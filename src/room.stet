@@ -98,9 +98,9 @@ const no_game = Refusal { reason: "No game is being played. Type start to begin 
 const game_in_play = Refusal { reason: "A game is already being played." }
 
 // Everyone hears of each coming and going, and a new connection starts at a fresh pace. So seats
-// are paced too, or a flood could overflow a player's outbox. One connection alone never reaches
-// this.
-const seat_pace = BucketLimit { n: 10, per: 1s, burst: 60 }
+// are paced too. A join and its leave come to about 300 bytes at most, so four rivals' bursts fill
+// under half of an outbox, and after that a player who reads 2 KB a second gains on them.
+const seat_pace = BucketLimit { n: 1, per: 1s, burst: 20 }
 
 pub fn Room.new(name: Name) -> Room { Room { name } }
 
