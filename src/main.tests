@@ -722,6 +722,17 @@ test "a flood on one seat keeps nobody out of another, and its own only for a mo
   })
 }
 
+test "a rival who floods his own seat and leaves it doesn't keep me from mine, or from the result" {
+  with_server(() => {
+    (ann, bo) = start_game_with_keys()
+    for turn in 0..20 { _ = send(["ann", "bo"][turn % 2], "crank 1\n") }
+    _ = receive("phone")
+    for i in 0..20 { _ = write_bytes("ann{i}", ann, 0s) }
+    _ = send("ann19", "leave\n")
+    expect send("phone", bo).starts_with("bo is back.\nIn attic: bo.\nThat game is over.\n")
+  })
+}
+
 // Each rival sends his two lines ten times a second, while ann reads 200 bytes as often.
 fn flood_slow_reader(ann: net.Conn, rivals: [net.Conn], lines: [[Text; 2]], seconds: Int) {
   for _ in 0..seconds {
