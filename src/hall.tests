@@ -392,6 +392,29 @@ test "whatever four rivals keep doing, one who reads 2 KB a second keeps up with
   expect sizes[30..].sum() < 30 * 2000
 }
 
+test "wherever I sit, and whatever the others do, my seat's first 20 takings are accepted at once" (
+  rivals_ahead: Guest,
+  pranks: [(Guest, Prank); 12],
+) with Shared = new() {
+  var rivals = List.filled_by(4, _ => Prankster { id: newcomer() })
+  for number in 0..rivals_ahead { rivals[number].play(number, :sit) }
+  key = word_after(run_line(newcomer(), "join longestroom1 ann"), "rejoin longestroom1 ")
+
+  // Each rival uses up his own allowance, if he has a seat, before each prank.
+  for (number, prank) in pranks {
+    for _ in 0..20 {
+      id = newcomer()
+      if run_line(id, rivals[number].rejoin).contains(" is back.") { rivals[number].id = id }
+    }
+
+    rivals[number].play(number, prank)
+  }
+
+  for _ in 1..20 {
+    expect run_line(newcomer(), "rejoin longestroom1 {key}").starts_with("ann is back.\n")
+  }
+}
+
 // ## Against a model
 
 type Trio = Int where 0 <= it < 3
