@@ -50,3 +50,4 @@ None.
 - A connection is closed after 30 minutes of silence, a line of over 256 bytes, a minute of refusing output, or falling 64 KB behind.
 - My 30 minutes of silence start again with any input of mine, even half a line, and whenever a turn begins in my game, whoever's it is. Nothing else restarts them, not even the last crank. If they run out during my show, it plays to its end first.
 - After a burst of 100 lines, a connection's lines are run at 20 a second.
+- My seat keeps its own allowance for changing hands when others are given up. A newcomer or a bot gets what's left of the first allowance that no seat has.

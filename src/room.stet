@@ -25,6 +25,8 @@ data Seat {
   name: Name,
   holder: Holder,
   visitor: VisitorId?,
+  // Which of the room's allowances is this seat's. It stays the same as earlier seats are given up.
+  chair: Size = 0,
   last_exit: Exit? = none,
   // The show that ended their game is still playing. A replay doesn't count.
   is_watching: Bool = false,
@@ -51,7 +53,7 @@ pub type Room {
   last_game: Game? = none,  // Kept for its show, until the next game starts.
   // The keys of the latest game's players, which outlast their seats.
   player_keys: List<Text> = [],
-  allowances: [Bucket?; max_players] = [none; max_players],  // Each seat's share of `seat_pace`.
+  allowances: [Bucket?; max_players] = [none; max_players],  // Each chair's share of `seat_pace`.
 }
   claim if @game is some(game) {
     @seats.size == game.players.size
@@ -158,8 +160,10 @@ fn Room.add_seat(edit self, seat: Seat, now: MonotonicTime) -> List<Notice> {
     fail Refusal { reason: "Someone in that room has that name." }
   }
 
-  @spend_allowance(@seats.size, now)
-  @seats.push(seat)
+  var chair = 0
+  while @seats.any(other => other.chair == chair) { chair += 1 }
+  @spend_allowance(chair, now)
+  @seats.push(Seat { ..seat, chair })
   hint = if @seats.size >= min_players { "Type start when everyone is here.\n" } else { "" }
   tell_each(@seats, _ => "{seat.name} joins. {@roll_call()}{hint}")
 }
@@ -237,7 +241,7 @@ pub fn Room.rejoin(edit self, visitor: VisitorId, seat: Size, now: MonotonicTime
       old @turn_began
     }
 
-  @spend_allowance(seat, now)
+  @spend_allowance(@seats[seat].chair, now)
   if @is_empty() { @turn_began = now }
   @seats[seat].visitor = visitor
   @seats[seat].is_watching = false  // The show was playing on their old connection.
@@ -249,13 +253,13 @@ pub fn Room.rejoin(edit self, visitor: VisitorId, seat: Size, now: MonotonicTime
   tell_each(@seats, _ => "{@seats[seat].name} is back.\n") + [Notice { to: visitor, text }]
 }
 
-fn Room.spend_allowance(edit self, seat: Size, now: MonotonicTime) {
-  var allowance = @allowances[seat] else Bucket.full(seat_pace, now)
+fn Room.spend_allowance(edit self, chair: Size, now: MonotonicTime) {
+  var allowance = @allowances[chair] else Bucket.full(seat_pace, now)
   if allowance.try_take(seat_pace, now) is :wait(_) {
     fail Refusal { reason: "That seat is changing hands too fast. Try again in a moment." }
   }
 
-  @allowances[seat] = allowance
+  @allowances[chair] = allowance
 }
 
 pub fn Room.leave(edit self, visitor: VisitorId, exit: Exit, now: MonotonicTime) -> List<Notice> {
@@ -356,7 +360,10 @@ pub fn Room.run(
 
   // A bot is seated last, and only a bot is dismissed. Neither happens during a game.
   claim if succeeds and command is :add_bot(name, level) {
-    old @game is none and @seats == old @seats + [Seat { name, holder: :bot(level), visitor: none }]
+    old @game is none
+      and @seats.last() is some(added)
+      and @seats
+        == old @seats + [Seat { name, holder: :bot(level), visitor: none, chair: added.chair }]
   } else {
     @allowances == old @allowances
   }
