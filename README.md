@@ -44,7 +44,11 @@ You can preview on anyone's turn, as often as you like. It uses no action, chang
 
 Once a turn has lasted five minutes, any other player may `skip` it, which cranks one notch. Paints and swaps already made stand. Nothing is skipped automatically.
 
-If you're cut off, the `rejoin` line that you were given gets your seat back. Meanwhile the others can wait for you, or `skip` your turn at once. If the game has ended, that line tells you who won, for as long as the room has its show.
+If you're cut off, the `rejoin` line that you were given gets your seat back. Meanwhile the others can wait for you, or `skip` your turn at once. If the game has ended, that line tells you who won, for as long as the room has its show. If you're still in your seat, it only shows you the table.
+
+You're cut off after 30 minutes of silence. Those start again whenever you type, and whenever anyone's turn begins in your game.
+
+The show plays until it ends, or you send an empty line, `start`, `show`, `leave` or `quit`. Any other line is answered between scenes.
 
 Everyone in a room hears who comes and goes, so that's paced. Each seat takes 20 joins, rejoins or bots at once, and then one a second. A faster try is refused, even from one connection alone, but `leave` and `dismiss` never are. So nothing that others send can cut you off, if you read 2 KB a second.
 
@@ -79,7 +83,7 @@ The numbers are those of the rules in NOTES.md. They all share these gaps:
    - A paint puts its tile on the blank panel asked for, takes it from the tray and uses an action. No move changes any other panel, or one that has entered the window. A swap replaces just the wish asked for, and uses an action.
    - The game that's kept for the show is the one that ended. It has a scene for every notch, and where a crank stopped, the scene has the picture that the table had then. The captions, and sending the scenes in order and on time, are only tested.
 5. **Private wishes.**
-   - During a game, what the room tells the others doesn't depend on your hand or the pile that you draw from, except through the wishes that come true. That covers `look`, `hint`, `preview`, `paint`, `swap`, `crank`, `skip`, `bot`, `dismiss`, `start` and `show`, accepted or refused, and leaving and rejoining, whoever does them.
+   - During a game, what the room tells the others doesn't depend on your hand or the pile that you draw from, except through the wishes that come true. That covers `look`, `hint`, `preview`, `paint`, `swap`, `crank`, `skip`, `bot`, `dismiss`, `start` and `show`, accepted or refused, and leaving and rejoining, whoever does them. It covers a `rejoin` from someone who is already in that seat, too.
    - It covers a bot's turn too. A bot's own wishes are as private, apart from what its moves suggest.
    - No scene of the show depends on a hand or a pile.
    - Privacy is only tested for a game's first screen, replies between games, and other commands, such as `join` and `rooms`. Nothing checks whether a reply's timing gives a wish away.
@@ -92,10 +96,10 @@ The numbers are those of the rules in NOTES.md. They all share these gaps:
    - The clock starts with each turn, and nothing restarts it but the first player back to an empty game.
    - The bag of tiles never runs out.
    - The messages waiting for you stay whole and in order. If too many pile up, no more are added, and your connection is marked to be closed.
-   - Noticing that a player has gone, fallen silent or stopped reading is only tested. So is the rule that a rival's flood can't get you cut off.
-8. **The whole show.** When a game ends, every person who is there counts as watching, and no bot ever does. While anyone is watching, `start` is refused and the show can't change. That the show then begins, and that you count as watching for just as long as yours plays, are only tested.
+   - Noticing that a player has gone, fallen silent or stopped reading is only tested.
+8. **The whole show.** When a game ends, every person who is there counts as watching, and no bot ever does. While anyone is watching, `start` is refused and the show can't change. That the show then begins, which lines stop it, and that you count as watching for just as long as yours plays, are only tested.
 9. **Coming back.**
-   - Leaving and rejoining change no game and no key. That your key does get your seat back is only tested, and so is what it gets once the game is over.
+   - Leaving and rejoining change no game and no key. That your key does get your seat back is only tested, and so is what it gets while you're in that seat.
    - A room with a person in it never counts as abandoned. An empty one does at once, unless it has an unfinished game that someone last left other than by `leave`. Then it does after 30 minutes. That the server drops just those rooms, and the longest-empty game beyond 1,000, is only tested.
 10. **Keys.** A person's new key is 16 fresh random bytes, in hex. That only its player is told it is only tested.
 11. **Names.** No two seats in a room have the same name.
@@ -108,6 +112,8 @@ The numbers are those of the rules in NOTES.md. They all share these gaps:
 14. **Bots keep time.** When a room is asked to play its bot, it plays one whole turn if a person is there and that turn began at least two seconds ago, and otherwise nothing changes. That the server does ask each room on time is only tested.
 15. **A preview changes nothing.** A room accepts `preview` exactly when a game is being played. The room stays just as it was, with its turn's clock, and only the sender is told anything. That a preview doesn't delay a bot is only tested.
 16. **A preview is right for you.** On anyone's turn, it has the picture that the table would have after that crank, and gives you just the wishes that the crank would grant you. It counts none of your rivals' wishes, even those that the crank would grant.
+17. **Who won.** If you played the last game, and take your seat back while the room has its show, you're told its scores and winners. What your key gets once that seat has been given up is only tested.
+18. **Silence and floods.** That neither costs you your turn or your seat is only tested.
 
 ## What's only tested
 
@@ -116,9 +122,13 @@ Besides what's named above, that's the deal, the tray's variety, listing and rem
 - src/hall.tests runs the same commands in two halls that differ only in one player's deck, and compares all that the others read.
 - src/hall.tests also checks skipping and empty games against a plain model, and tries every key that was given out at each point in a game's life.
 - src/hall.tests checks the bots' timing against another model, and that a bot's turn that panics holds up no other room.
+- src/hall.tests has four rivals repeat any commands, and checks that a reader of 2 KB a second keeps up, and that they can't use up her seat's allowance.
 - src/practice.tests plays with bots and hints on a simulated network, and test/bots.py plays 100 such games at once on the built server.
 - src/preview.tests compares whole previews with their expected text on a simulated network, including one that races a crank.
 - src/main.tests runs the server on a simulated network, and compares a whole show with the windows that its players saw.
+- src/main.tests also checks the moment that silence cuts a player off against a model, times each scene while its viewer types, and floods a slow reader for ten minutes.
+- slow/floods.py floods slow readers on the built server. It takes ten minutes, so it's run by hand.
+- test/full_server.py checks that connections that never finish a line can't keep a newcomer out.
 - test/crowd.py checks that listing 5,000 rooms doesn't hold up the built server, and src/hall.tests that no command's work grows with the number of rooms.
 - test/empty_games.py leaves 1,001 empty games on the built server, and comes back to each.
 - test/games.py plays whole games against the built server, and checks each window, score and preview against a scroll of its own.
