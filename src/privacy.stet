@@ -37,6 +37,7 @@ pub fn refusal_hides_wishes(
   proved require one.differs_only_in_wishes(other, owner)
   claim result
 
+  // The game's reason for refusing a move doesn't depend on anyone's wishes.
   proof refused_play_hides_wishes(one, other, owner, visitor, command, now)
   first = attempt(edit one, visitor, command, now)
   second = attempt(edit other, visitor, command, now)
