@@ -1046,10 +1046,11 @@ test "whatever else I send, and however fast, each scene comes whole and just wh
 
     var scenes = List<Text>()
     for index, (remark, repeats) in chatter {
+      // The simulated network takes up to 1 ms each way.
       due = began + 4s + 1s * index
-      answers = send_until(bo, (remarks.get(remark) else rejoin).repeat(repeats), due - 2ms)
+      answers = send_until(bo, (remarks.get(remark) else rejoin).repeat(repeats), due - 1ms)
       expect not answers.contains("\nScene ") and not answers.contains("The show stops.")
-      heard = send_until(bo, "", due + 2ms)
+      heard = send_until(bo, "", due + 3ms)
       expect heard.contains(
         if index < 21 { "\nScene {index + 1} of 21\n" } else { "\n~ The End ~\n" }
       )
