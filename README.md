@@ -46,13 +46,7 @@ Once a turn has lasted five minutes, any other player may `skip` it, which crank
 
 If you're cut off, the `rejoin` line that you were given gets your seat back. Meanwhile the others can wait for you, or `skip` your turn at once. If the game has ended, that line tells you who won, for as long as the room has its show. If you're still in your seat, it only shows you the table.
 
-You're cut off after 30 minutes of silence. Those start again whenever you type, and whenever anyone's turn begins in your game.
-
 The show plays until it ends, or you send an empty line, `start`, `show`, `leave` or `quit`. Any other line is answered between scenes.
-
-Everyone in a room hears who comes and goes, so that's paced. Each seat takes 20 joins, rejoins or bots at once, and then one a second. A faster try is refused, even from one connection alone, but `leave` and `dismiss` never are. So nothing that others send can cut you off, if you read 2 KB a second.
-
-An unfinished game is kept for 30 minutes after its last person goes, unless every person last went by `leave`. The turn's five minutes start again when someone returns to it. The server keeps at most 1,000 empty games, and one more drops the one that has been empty longest. Everyone shares that limit, so one visitor who starts and drops enough games can push all the others out.
 
 ## Bots and hints
 
@@ -68,72 +62,35 @@ A bot plays its whole turn two seconds after that begins. It has secret wishes a
 
 Bots aren't company: a room with only bots is empty. They don't move in an empty game, and the two seconds start again when someone returns.
 
-## What's proved
+## Limits
 
-The numbers are those of the rules in NOTES.md. They all share these gaps:
+- **Names.** The name of a room, a person or a bot is 1 to 12 letters (a to z) or digits.
+- **Silence.** You're cut off after 30 minutes of silence. Those start again whenever you type, and whenever anyone's turn begins in your game.
+- **Lines.** You're also cut off if you send a line of over 256 bytes, read nothing of a reply for a minute, or fall 64 KB behind. After a burst of 100 lines, yours are run at 20 a second.
+- **Coming and going.** Everyone in a room hears who comes and goes, so each seat takes 20 joins, rejoins or bots at once, and then one a second. A faster try is refused, even from one connection alone, but `leave` and `dismiss` never are. So nothing that others send can cut you off, if you read 2 KB a second.
+- **Empty games.** An unfinished game is kept for 30 minutes after its last person goes, unless every person last went by `leave`. The turn's five minutes start again when someone returns to it. The server keeps at most 1,000 empty games, and one more drops the one that has been empty longest. Everyone shares that limit, so one visitor who starts and drops enough games can push all the others out.
 
-- Parsing the line that you type, and finding your room, are only tested.
-- So is what you read back, unless a rule below says otherwise: drawing the window and the plan, printing wishes, scores, winners, hints and refusals, and passing a room's messages on unchanged.
-- The proofs are about commands that finish. Only the game's crank, with its scoring and its refill of the tray, is also proved never to crash.
+## What's proved, and what's only tested
 
-1. **Scoring.** Only a crank scores. It grants each player exactly those wishes in their hand that are wholly visible where it stops: each thing named has a column of its own, and things "in a row" are side by side, facing either way. Their other wishes stay in their hand. The winners are those whose granted wishes add up to the most points.
-2. **Hiding.** The view has every near tile that's in the window, and has a far tile just when no near tile is in front of it.
-3. **Winding.** The scroll never winds backward. Only a crank winds it or ends a turn, and it winds by the notches asked for.
-4. **Painting and the show.**
-   - A paint puts its tile on the blank panel asked for, takes it from the tray and uses an action. No move changes any other panel, or one that has entered the window. A swap replaces just the wish asked for, and uses an action.
-   - The game that's kept for the show is the one that ended. It has a scene for every notch, and where a crank stopped, the scene has the picture that the table had then. The captions, and sending the scenes in order and on time, are only tested.
-5. **Private wishes.**
-   - During a game, what the room tells the others doesn't depend on your hand or the pile that you draw from, except through the wishes that come true. That covers `look`, `hint`, `preview`, `paint`, `swap`, `crank`, `skip`, `bot`, `dismiss`, `start` and `show`, accepted or refused, and leaving and rejoining, whoever does them. It covers a `rejoin` from someone who is already in that seat, too.
-   - It covers a bot's turn too. A bot's own wishes are as private, apart from what its moves suggest.
-   - No scene of the show depends on a hand or a pile.
-   - Privacy is only tested for a game's first screen, replies between games, and other commands, such as `join` and `rooms`. Nothing checks whether a reply's timing gives a wish away.
-6. **Your own turn.**
-   - No connection can send commands as another, or read messages that are addressed to another.
-   - A move is played just as it was given, for its sender's own seat, and is accepted exactly when it's legal. While you're at the table and it's your turn, nobody else's command changes the game, except a `skip` once the turn has lasted five minutes. A move that's refused changes nothing.
-   - `join` only adds a seat, `leave` empties only the sender's, and `rejoin` takes only the seat whose key was given. None of them changes another seat. That they're accepted when they should be is only tested.
-7. **Players who drop out or stall.**
-   - `skip` is never accepted on a bot's turn. On a person's, it's accepted exactly when they're away, or it comes from a rival and the turn has lasted five minutes. It only cranks one notch for them.
-   - The clock starts with each turn, and nothing restarts it but the first player back to an empty game.
-   - The bag of tiles never runs out.
-   - The messages waiting for you stay whole and in order. If too many pile up, no more are added, and your connection is marked to be closed.
-   - Noticing that a player has gone, fallen silent or stopped reading is only tested.
-8. **The whole show.** When a game ends, every person who is there counts as watching, and no bot ever does. While anyone is watching, `start` is refused and the show can't change. That the show then begins, which lines stop it, and that you count as watching for just as long as yours plays, are only tested.
-9. **Coming back.**
-   - Leaving and rejoining change no game and no key. That your key does get your seat back is only tested, and so is what it gets while you're in that seat.
-   - A room with a person in it never counts as abandoned. An empty one does at once, unless it has an unfinished game that someone last left other than by `leave`. Then it does after 30 minutes. That the server drops just those rooms, and the longest-empty game beyond 1,000, is only tested.
-10. **Keys.** A person's new key is 16 fresh random bytes, in hex. That only its player is told it is only tested.
-11. **Names.** No two seats in a room have the same name.
-12. **Bots don't cheat.**
-    - A bot's choice, or a hint, depends only on its level, that seat's hand and actions left, the tray and the scroll, including its hidden panels. It has no more paints than its level allows, and the game accepts each of its moves.
-    - The room makes just those moves for the bot, and announces them as it does a person's.
-    - Nobody ever sits in a bot's seat. `bot` only adds a seat, `dismiss` only removes the named bot's, and neither is accepted during a game. When else they're refused is only tested.
-    - `hint` is accepted exactly when it's your turn and all your rivals are bots. It changes nothing, and only you read it.
-13. **Bots don't pass up points.** A bot's turn, or a hint, scores just the points that were worked out for it. No turn of paints and a crank that the game accepts and the level allows scores more. If it scores at all, none ties it with fewer paints, or with as many and fewer notches. The order of its paints, and which turn it takes when nothing scores, are only tested.
-14. **Bots keep time.** When a room is asked to play its bot, it plays one whole turn if a person is there and that turn began at least two seconds ago, and otherwise nothing changes. That the server does ask each room on time is only tested.
-15. **A preview changes nothing.** A room accepts `preview` exactly when a game is being played. The room stays just as it was, with its turn's clock, and only the sender is told anything. That a preview doesn't delay a bot is only tested.
-16. **A preview is right for you.** On anyone's turn, it has the picture that the table would have after that crank, and gives you just the wishes that the crank would grant you. It counts none of your rivals' wishes, even those that the crank would grant.
-17. **Who won.** If you played the last game, and take your seat back while the room has its show, you're told its scores and winners. What your key gets once that seat has been given up is only tested.
-18. **Silence and floods.** That neither costs you your turn or your seat is only tested.
+`stet prove` proves the statements below for every input, except where they say "only tested". They're numbered as the rules in NOTES.md are.
 
-## What's only tested
+1. Only a crank scores. It grants each player exactly those of their wishes that are wholly in view where it stops, and the most points win.
+2. Every near tile in the window is in view, and a far tile is just when no near tile is in front of it.
+3. The scroll never winds backward. Only a crank winds it or ends a turn, and it winds by the notches that were asked for.
+4. A paint changes just the blank panel that it names, and never one that has entered the window. The show has a scene for every notch, with the pictures that the players saw. Its captions are only tested.
+5. What others are told during a game doesn't depend on your wishes until they come true, and nor does the show. The same goes for a bot's wishes, apart from what its moves suggest. That's only tested for a game's first screen, for replies between games, and for commands such as `join` and `rooms`. Nothing checks whether a reply's timing gives a wish away.
+6. No other connection can act as yours or read your messages. Your move is accepted exactly when it's legal, and changes nothing if it's refused. While you're at the table on your turn, others can change the game only by `skip`, which is accepted once the turn has lasted five minutes. If you're away, it's accepted at once. Noticing that you've gone is only tested, and so is all that concerns silence, floods and slow readers.
+7. Everyone who is there when a game ends counts as watching its show, and no game can start while anyone does. Playing the show to you, and stopping it, are only tested.
+8. A key is 16 fresh random bytes, and `rejoin` takes only the seat whose key was given. Leaving and rejoining change no game and no other seat. If you take your seat back while the room has your game's show, you're told who won. It's only tested that nobody else is told your key, that it does get your seat back or the result, and that empty games are kept for as long as the limits say.
+9. No two seats in a room have the same name.
+10. A bot's choice, or a hint, depends only on its level, that seat's wishes and actions, the tray and the scroll. Its moves are legal, and are made and announced as a person's are.
+11. No turn of paints and a crank that its level allows would score more for a bot or a hint, and of those that tie, it takes the shortest. Which turn it takes when nothing scores is only tested.
+12. A bot plays only when a person is there and its turn is two seconds old. That the server wakes it on time is only tested.
+13. A preview changes nothing, and only you read it. It has the picture that the crank would bring, and counts just those wishes of yours that the crank would grant.
 
-Besides what's named above, that's the deal, the tray's variety, listing and removing rooms, pacing, and clients that act at the same time.
+The rest is only tested. That includes reading your line, finding your room, drawing the window, the wording of replies, the deal, the list of rooms, and players who act at the same time. The tests run the whole server on a simulated network and clock, compare it with simpler models, and play games against the built program.
 
-- src/hall.tests runs the same commands in two halls that differ only in one player's deck, and compares all that the others read.
-- src/hall.tests also checks skipping and empty games against a plain model, and tries every key that was given out at each point in a game's life.
-- src/hall.tests checks the bots' timing against another model, and that a bot's turn that panics holds up no other room.
-- src/hall.tests has four rivals repeat any commands, and checks that a reader of 2 KB a second keeps up, and that they can't use up her seat's allowance.
-- src/practice.tests plays with bots and hints on a simulated network, and test/bots.py plays 100 such games at once on the built server.
-- src/preview.tests compares whole previews with their expected text on a simulated network, including one that races a crank.
-- src/main.tests runs the server on a simulated network, and compares a whole show with the windows that its players saw.
-- src/main.tests also checks the moment that silence cuts a player off against a model, times each scene while its viewer types, and floods a slow reader for ten minutes.
-- slow/floods.py floods slow readers on the built server. It takes ten minutes, so it's run by hand.
-- test/full_server.py checks that connections that never finish a line can't keep a newcomer out.
-- test/crowd.py checks that listing 5,000 rooms doesn't hold up the built server, and src/hall.tests that no command's work grows with the number of rooms.
-- test/empty_games.py leaves 1,001 empty games on the built server, and comes back to each.
-- test/games.py plays whole games against the built server, and checks each window, score and preview against a scroll of its own.
-
-That a visitor's room exists and has their seat is checked at run time, as are some indexes and sums. A command that failed such a check would change nothing, and would close its sender's connection. A bot's turn that failed one would change nothing, and would be logged and tried again.
+The proofs are about commands that finish, and only the game's crank is proved never to crash. Elsewhere, some sums and lookups are checked as the server runs. A command that failed such a check would change nothing, and would close its sender's connection. A bot's turn that failed one would change nothing, and would be logged and tried again.
 
 ## The code
 
