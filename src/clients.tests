@@ -2,7 +2,7 @@
 import net
 import random
 import tasks
-import server/scenarios { wait, write_bytes }
+import server/scenarios { wait, write_bytes, write_bytes_until }
 import ./main
 
 const settings: [Str] = ["--listen", "127.0.0.1:8090"]
@@ -35,6 +35,10 @@ pub fn send(connection: Str, text: Str) -> Text {
 }
 
 pub fn receive(connection: Str) -> Text { send(connection, "") }
+
+pub fn read_until(connection: Str, text: Str) -> Text {
+  write_bytes_until(connection, "", 1m, reply => reply.bytes().contains(text)).bytes().utf8_lossy()
+}
 
 pub fn wait_until(time: MonotonicTime) { wait(time - Clock.monotonic()) }
 

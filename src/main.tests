@@ -1,8 +1,10 @@
 // These tests run the real main on a simulated network and clock.
 import net
 import tasks
-import server/scenarios { checkpoint, close, send_sigterm, wait, write_bytes, write_bytes_until }
-import ./clients { dial, receive, receive_at, send, send_until, wait_until, with_server }
+import server/scenarios { checkpoint, close, send_sigterm, wait, write_bytes }
+import ./clients {
+  dial, read_until, receive, receive_at, send, send_until, wait_until, with_deal, with_server,
+}
 import ./fixtures { ending_in, word_after }
 import ./outbox { max_outbox_size }
 
@@ -52,6 +54,27 @@ test "a refused line is explained, and leaves the visitor where they were" {
     expect send("bo", "join attic ANN\n") == "! Someone in that room has that name.\n"
     expect send("bo", "leave\n") == "! First sit down, with: join ROOM NAME\n"
     expect send("bo", "rooms\n") == "In attic: ann.\n"
+  })
+}
+
+test "a line that's badly formed gets its usage, even outside a room, and the connection stays open" {
+  with_server(() => {
+    bad_name = "A name is 1 to 12 letters (a to z) or digits."
+    _ = receive("ann")
+    for (line, reason) in [
+      ("join attic", "Give a room and your name, as in: join attic ann"),
+      ("rejoin attic", "Give the room, and the key that you got when you joined."),
+      ("paint cow far 1", "Give a tile, a layer and a panel, as in: paint tree near 2"),
+      ("swap 4", "Give the number of one of your wishes, as in: swap 2"),
+      ("crank -1", "The scroll only winds forward: crank 1, 2 or 3."),
+      ("join attic abcdefghijklm", bad_name),
+      ("bot abcdefghijklm easy", bad_name),
+      ("dismiss r*x", bad_name),
+    ] {
+      expect send("ann", "{line}\n") == "! {reason}\n"
+    }
+
+    expect send("ann", "quit\n") == "Goodbye.\n"
   })
 }
 
@@ -113,6 +136,22 @@ test "a long list of rooms is cut short" {
   })
 }
 
+test "the list has the 20 rooms that have had a free seat the longest" {
+  with_server(() => {
+    for i in 10..=30 { _ = send("p{i}", "join r{i} ann\n") }
+    expect send("p30", "rooms\n") == "{roll_calls(10, 29)}And 1 more.\n"
+    _ = send("p10", "bot rex easy\n")
+    r10 = "In r10: ann, rex (easy bot).\n"
+    expect send("p30", "rooms\n") == "{r10}{roll_calls(11, 29)}And 1 more.\n"
+    _ = send("p11", "bot b1 easy\nbot b2 easy\nbot b3 easy\nbot b4 easy\ndismiss b2\n")
+    expect send("p30", "rooms\n") == "{r10}{roll_calls(12, 30)}And 1 more.\n"
+  })
+}
+
+fn roll_calls(first: Int, last: Int) -> Text {
+  List.filled_by(last - first + 1, index => "In r{first + index}: ann.\n").join("")
+}
+
 // ## Playing
 
 // Starts a game for ann and bo, and returns what each of them is first shown.
@@ -151,6 +190,29 @@ test "both players follow a turn, and only one can play it" {
     next = receive("bo")
     expect next.starts_with("\nann cranks 3 notches.\n") and next.contains("\n'= near {tile} ")
     expect next.ends_with(send("bo", "look\n"))
+  })
+}
+
+// A seed for the bag, found by search, and the tray that it deals.
+const hill_rain_house_house_tree: u64 = 319
+
+test "a refused action is explained, costs me nothing, and isn't heard by my rival" {
+  with_deal([1, 2, hill_rain_house_house_tree], () => {
+    _ = start_game()
+    before = send("ann", "look\n")
+    expect before.contains("Tray: hill, rain, house, house, tree\n")
+    expect send("ann", "paint sun far 1\n") == "! That tile isn't in the tray.\n"
+    expect send("ann", "paint hill far 7\n")
+      == "! You can only reach the six panels ahead of the window.\n"
+    expect send("ann", "paint hill far 2\n") == "! That panel is already painted.\n"
+    expect send("ann", "look\n") == before
+
+    for _ in 0..2 {
+      expect send("ann", "swap 1\n").starts_with("ann swaps a wish.\n")
+    }
+
+    expect send("ann", "swap 1\n") == "! You've taken both of your actions. Now crank 1, 2 or 3.\n"
+    expect receive("bo") == "ann swaps a wish.\n".repeat(2)
   })
 }
 
@@ -345,6 +407,18 @@ test "my own rejoin line leaves me in my seat, and any other is refused while I'
     for name in ["ann", "bo"] {
       expect send(name, "crank 1\n").contains("{name} cranks 1 notch.")
     }
+  })
+}
+
+test "my own rejoin line, in either case, uses none of my seat's allowance" {
+  with_server(() => {
+    rejoin = start_game_with_key()
+    table = send("ann", "look\n")
+    expect send("ann", (rejoin + rejoin.upper_ascii()).repeat(15))
+      == "You're already in that seat.\n{table}".repeat(30)
+    _ = receive("phone")
+    close("ann")
+    expect send("phone", rejoin.upper_ascii()) == "ann is back.\n{table}"
   })
 }
 
@@ -856,6 +930,28 @@ test "the show plays by itself after the last turn, and one viewer can stop or r
   })
 }
 
+test "a show ends with the scores, and names all who share the win" {
+  with_deal([1, 2, 3, 4], () => {
+    names = ["ann", "bo", "cy"]
+    for name in names { _ = send(name, "join attic {name}\n") }
+    _ = send("ann", "start\n")
+    for turn in 0..24 { _ = send(names[turn % 3], "crank 1\n") }
+    wait(1m)
+    for name in names {
+      seen = receive(name)
+      expect seen.count("Scene ") == 25
+      expect seen.ends_with("""
+
+        ~ The End ~
+        Scores: ann 0, bo 0, cy 0
+        ann and bo and cy share the win!
+        Type show to watch it again, or start for a new game.
+
+        """)
+    }
+  })
+}
+
 // The pictures in some text, without their top edges.
 fn windows_in(text: Str) -> List<Text> {
   text.split_text("=.\n").list()[1..].map(part => "{part.cut_text("='\n").0}")
@@ -939,10 +1035,6 @@ test "a stray line gets its usual answer, and doesn't cost me the show" {
     expect seen.count("Scene ") == 21 and seen.contains("~ The End ~")
     expect send("bo", "start\n").starts_with("bo starts the game.\n")
   })
-}
-
-fn read_until(connection: Str, text: Str) -> Text {
-  write_bytes_until(connection, "", 1m, reply => reply.bytes().contains(text)).bytes().utf8_lossy()
 }
 
 test "an empty line, start, show, leave or quit stops my show or replay, once it's finished" {

@@ -1,8 +1,8 @@
 // Games with bots, on the real main with a simulated network and clock.
 import tasks
 import server/scenarios { checkpoint, close, send_sigterm, wait, write_bytes }
-import ./clients { receive, receive_at, send, wait_until, with_deal, with_server }
-import ./fixtures { word_after }
+import ./clients { read_until, receive, receive_at, send, wait_until, with_deal, with_server }
+import ./fixtures { ending_in, word_after }
 import ./outbox { max_outbox_size }
 
 with scenarios
@@ -100,6 +100,7 @@ test "bots are paced as joins are, so a flood of them in every seat can't fill m
 // Seeds, found by search, and the hand or the tray that each deals.
 const pine_shelter_home: u64 = 2814
 const neighbors_ridge_woods: u64 = 9094
+const woods_ridge_neighbors: u64 = 15745
 const neighbors_moors_rainbow: u64 = 25156
 const house_house_tree_hill_tree: u64 = 292
 const tree_house_sun_tree_rain: u64 = 865
@@ -140,7 +141,8 @@ test "a bot plays its best turn after two seconds, whatever is typed meanwhile" 
 }
 
 test "a bot that can't score paints what it wishes for on the far layer" {
-  with_deal([each(1, 2, 3), neighbors_ridge_woods, sun_house_rain_hill_sun], () => {
+  hand = each(neighbors_ridge_woods, woods_ridge_neighbors)
+  with_deal([each(1, 2, 3), hand, sun_house_rain_hill_sun], () => {
     _ = sit_down()
     (level, second_paint) = each(("easy", ""), ("hard", "rex paints hill on far 3.\n"))
     expect receive_at("ann", pass_to_rex(level) + 2s)
@@ -236,6 +238,35 @@ test "four bots play in order, end the game for the whole show, and stay for the
       and captions == heard.lines().filter(line => line.starts_with("* b"))
     expect send("ann", "hint\n") == "! No game is being played. Type start to begin one.\n"
     expect send("ann", "start\n").contains("Scores: ann 0, b1 0, b2 0, b3 0, b4 0\n")
+  })
+}
+
+test "a bot can be dismissed during the show, which still has its score" {
+  with_deal([1, pine_shelter_home, tree_house_sun_tree_rain], () => {
+    _ = send("ann", "join attic ann\nbot rex easy\nstart\n")
+    for line in ["dismiss ann\n", "dismiss max\n"] {
+      expect send("ann", line) == "! A game is already being played.\n"
+    }
+
+    var last_turn = ""
+    for _ in 0..10 {
+      cranked = Clock.monotonic()
+      _ = send("ann", "crank 1\n")
+      last_turn = receive_at("ann", cranked + 2s)
+    }
+
+    ending = ending_in(last_turn)
+    expect ending.contains(", rex ") and not ending.contains(", rex 0\n")
+    var show = read_until("ann", "Scene 3 ")
+    expect send("ann", "dismiss rex\n") == "rex leaves. In attic: ann.\n"
+    wait(3m)
+    show.add(receive("ann"))
+    scenes = word_after(show, "Scene 1 of ").to_int() else panic("the scenes are counted")
+    expect show.lines().filter(line => line.starts_with("Scene ")).join("\n")
+      == List.filled_by(scenes, index => "Scene {index + 1} of {scenes}").join("\n")
+    expect show.ends_with(
+      "\n~ The End ~\n{ending}Type show to watch it again, or start for a new game.\n"
+    )
   })
 }
 
