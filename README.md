@@ -99,6 +99,7 @@ The proofs are about commands that finish, and only the game's crank is proved n
 | scenery, scroll, pattern, wishes, player, game, deal | The rules, and the shuffle |
 | bot | Choosing a turn, for a bot or a hint |
 | picture, screen, show, guide | What players see |
-| protocol, room, hall, outbox | Commands, seats, and who is told what |
+| protocol, play, news | Reading a command, making a move, and wording what happened |
+| seat, room, hall, outbox | Seats, rooms, and who is told what |
 | main, talk, autoplay | The listener, each connection's loop, and the task that plays the bots |
 | privacy, proofs/ | The proof that wishes stay private, and lemmas |

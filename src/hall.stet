@@ -5,7 +5,8 @@ import tasks
 import ./guide
 import ./outbox { Notice, Outbox, VisitorId }
 import ./protocol { Command, Name, Refusal }
-import ./room { Exit, Room }
+import ./room { Room }
+import ./seat { Exit }
 import ./show { Frame }
 
 const max_rooms_listed = 20

@@ -6,42 +6,15 @@ import rate_limit { Bucket, BucketLimit }
 import sha256
 import ./bot { Level, Turn }
 import ./deal
-import ./game { Game, MoveRefusal, max_players, min_players }
+import ./game { Game, max_players, min_players }
+import ./news { announce, away_notice, is_for, prompt_and_reminder, table_and_prompt, tell_each }
 import ./outbox { Notice, VisitorId }
+import ./play { Play, explain_move, make_move }
 import ./protocol { Move, Name, Refusal, RoomCommand }
 import ./screen
-import ./scroll { Notches, PaintRefusal }
+import ./scroll { Notches }
+import ./seat { Exit, Seat }
 import ./show { Frame }
-
-// How a player goes. `quit` and a dropped line look the same from here.
-pub type Exit = typed_leave | disconnected
-
-// Whoever knows a person's key can take their seat.
-type Holder = person(key: Text) | bot(Level)
-
-// During a game, a seat is kept for a person who is away, and has no visitor. A bot's never has
-// one.
-data Seat {
-  name: Name,
-  holder: Holder,
-  visitor: VisitorId?,
-  // Which of the room's allowances is this seat's. It stays the same as earlier seats are given up.
-  chair: Size = 0,
-  last_exit: Exit? = none,
-  // The show that ended their game is still playing. A replay doesn't count.
-  is_watching: Bool = false,
-}
-
-fn Seat.is_bot(self) -> Bool { @holder is :bot(_) }
-fn Seat.is_away(self) -> Bool { @visitor is none and not @is_bot() }
-
-fn Seat.key(self) -> Text? {
-  if @holder is :person(key) { key } else { none }
-}
-
-fn Seat.title(self) -> Text {
-  if @holder is :bot(level) { "{@name} ({level.name} bot)" } else { @name }
-}
 
 pub type Room {
   name: Name,
@@ -290,10 +263,6 @@ pub fn Room.leave(edit self, visitor: VisitorId, exit: Exit, now: MonotonicTime)
   tell_each(@seats, _ => away_notice(@seats[seat].name))
 }
 
-fn away_notice(name: Name) -> Text {
-  "{name} is away. When it's their turn, you can wait or type skip.\n"
-}
-
 fn Room.seat_of(self, visitor: VisitorId) -> Size {
   @seats.find_where(seat => seat.visitor == visitor) else panic("a visitor's room has their seat")
 }
@@ -536,19 +505,6 @@ fn are_rivals_bots(seats: [Seat], own: Size) -> Bool {
   every index, seat in seats { index == own or seat.is_bot() }
 }
 
-fn table_and_prompt(seats: [Seat], game: Game, reader: Size) -> Text {
-  screen.table_for(game, reader) + prompt_and_reminder(seats, game, reader)
-}
-
-fn prompt_and_reminder(seats: [Seat], game: Game, reader: Size) -> Text {
-  next = seats[game.seat_on_turn()]
-  reminder = if next.is_away() { away_notice(next.name) } else { "" }
-  screen.prompt(game, reader) + reminder
-}
-
-// A move for the `mover` seat. `skipper` is the seat that made it for them, if any.
-data Play { mover: Size, move: Move, skipper: Size? = none }
-
 fn Room.play(edit self, play: Play, now: MonotonicTime) -> List<Notice> {
   claim if old @game is some(before) and fails refusal { refusal_of(before, play) == refusal }
   claim if succeeds {
@@ -591,33 +547,6 @@ fn Room.skip(edit self, skipper: Size, now: MonotonicTime) -> List<Notice> {
   @play(Play { mover: seat, move: :crank(1), skipper }, now)
 }
 
-// Tells everyone of a move that has been made, and cues the show if it was the last.
-fn announce(seats: [Seat], game: Game, play: Play) -> List<Notice> {
-  notices = tell_each(seats, reader => report(seats, game, play, reader))
-  if game.is_over() { notices.map(notice => Notice { ..notice, cue: :play_show }) } else { notices }
-}
-
-fn report(seats: [Seat], game: Game, play: Play, reader: Size) -> Text {
-  line = news(seats, play)
-  match play.move {
-    :crank(_) if game.is_over() => "\n{line}{screen.table_for(game, reader)}{show.overture}"
-    :crank(_) => "\n{line}{table_and_prompt(seats, game, reader)}"
-    _ if reader != play.mover => line
-    :paint(_, _, _) => line + screen.workbench(game) + screen.prompt(game, reader)
-    :swap(_) => line + screen.hand(game.players[reader]) + screen.prompt(game, reader)
-  }
-}
-
-fn news(seats: [Seat], play: Play) -> Text {
-  name = seats[play.mover].name
-  if play.skipper is some(skipper) { return "{seats[skipper].name} cranks 1 notch for {name}.\n" }
-  match play.move {
-    :paint(scenery, layer, ahead) => "{name} paints {scenery.name} on {layer.name} {ahead}.\n"
-    :swap(_) => "{name} swaps a wish.\n"
-    :crank(notches) => "{name} cranks {notches.with_noun("notch", "notches")}.\n"
-  }
-}
-
 fn Room.replay(self, visitor: VisitorId) -> Notice {
   if @last_game is none {
     fail Refusal { reason: "The show comes at the end of a game." }
@@ -640,68 +569,6 @@ pub fn Room.stop_watching(edit self, visitor: VisitorId) {
     and @seats == (old @seats).with_item_at(own, Seat { ..(old @seats)[own], is_watching: false })
 
   @seats[@seat_of(visitor)].is_watching = false
-}
-
-// The indexes of the seats whose players are here.
-spec fn taken(seats: [Seat]) -> [Int] {
-  claim every index in result { 0 <= index < seats.size }
-
-  last = seats.last() else return []
-  taken(seats[..seats.size - 1]) + if last.visitor is none { [] } else { [seats.size - 1] }
-}
-
-spec fn is_for(notice: Notice, seat: Seat) -> Bool {
-  seat.visitor == notice.to and notice.cue is :carry_on
-}
-
-// Words a notice for each player who is here.
-fn tell_each(seats: [Seat], text_for: fn(Size) -> Text) -> List<Notice> {
-  claim result.size == taken(seats).size
-  claim every at, seat in taken(seats) {
-    is_for(result[at], seats[seat]) and result[at].text == text_for(seat)
-  }
-
-  var notices = List<Notice>()
-  for index, seat in seats {
-    invariant notices.size == taken(seats[..index]).size
-    invariant every at, told in taken(seats[..index]) {
-      is_for(notices[at], seats[told]) and notices[at].text == text_for(told)
-    }
-
-    if seat.visitor is some(to) { notices.push(Notice { to, text: text_for(index) }) }
-  }
-
-  notices
-}
-
-fn make_move(edit game: Game, seat: Size, move: Move) fails Refusal {
-  {
-    match move {
-      :paint(scenery, layer, ahead) => game.paint(seat, scenery, layer, ahead)
-      :swap(slot) => game.swap_wish(seat, slot)
-      :crank(notches) => game.crank(seat, notches)
-    }
-  } catch refusal {
-    reason = match refusal {
-      MoveRefusal(why) => explain_move(why)
-      PaintRefusal(why) => explain_paint(why)
-    }
-
-    fail Refusal { reason }
-  }
-}
-
-table explain_move(refusal: MoveRefusal) -> Str {
-  :game_over       => "The game is over."
-  :not_your_turn   => "It isn't your turn."
-  :no_actions_left => "You've taken both of your actions. Now crank 1, 2 or 3."
-  :not_in_tray     => "That tile isn't in the tray."
-}
-
-table explain_paint(refusal: PaintRefusal) -> Str {
-  :entered_window  => "That panel has already entered the window."
-  :out_of_reach    => "You can only reach the six panels ahead of the window."
-  :already_painted => "That panel is already painted."
 }
 
 // ## Bots

@@ -109,7 +109,7 @@ proof fn announcement_hides_wishes(seats: [Seat], one: Game, other: Game, owner:
   prove screen.workbench(one) == screen.workbench(other)
   prove every reader in 0..seats.size {
     if reader != owner {
-      report(seats, one, play, reader) == report(seats, other, play, reader)
+      news.report(seats, one, play, reader) == news.report(seats, other, play, reader)
     }
   } by {
     screen.table_hides_wishes(one, other, owner, reader)
