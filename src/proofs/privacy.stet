@@ -1,4 +1,4 @@
-// Lemmas for privacy.stet.
+// Lemmas for room/privacy.stet.
 part of room
 
 proof fn command_hides_wishes(
@@ -114,12 +114,6 @@ proof fn announcement_hides_wishes(seats: [Seat], one: Game, other: Game, owner:
   } by {
     screen.table_hides_wishes(one, other, owner, reader)
   }
-}
-
-fn refusal_of(game: Game, play: Play) -> Refusal? {
-  var after = copy game
-  make_move(edit after, play.mover, play.move) catch refusal { return refusal }
-  none
 }
 
 proof fn refused_play_hides_wishes(

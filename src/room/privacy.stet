@@ -54,8 +54,6 @@ spec fn read_alike(notices: [Notice], twins: [Notice], owner: VisitorId?) -> Boo
   }
 }
 
-spec fn Room.latest_game(self) -> Game? { @game else @last_game }
-
 spec fn Room.has_scored_otherwise(self, other: Room, owner: Size) -> Bool {
   @latest_game() is some(game)
     and other.latest_game() is some(twin)

@@ -1,0 +1,73 @@
+// Coming back with a key.
+part of room
+
+pub fn Room.seat_with_key(self, key: Str) -> Size? {
+  claim result == @seats.find_where(seat => seat.key() is some(own) and own == key)
+
+  @seats.find_where(seat => seat.holder is :person(own) and sha256.constant_time_eq(own, key))
+}
+
+// What one of the last game's players is told once their seat has been given up.
+pub fn Room.result_for(self, key: Str) -> Text? {
+  claim (result is not none) == (@last_game is not none and @player_keys.any(own => own == key))
+
+  "{try @ending_for(key)}Type join {@name} NAME, and then show, to watch it.\n"
+}
+
+// How the last game ended, if this key played in it.
+fn Room.ending_for(self, key: Str) -> Text? {
+  game = try @last_game
+  if not @player_keys.any(own => sha256.constant_time_eq(own, key)) { return none }
+  "That game is over.\n{screen.outcome(game)}"
+}
+
+// What a visitor is told if the key is for the seat that they're in.
+pub fn Room.reply_to_own_key(self, visitor: VisitorId, key: Str) -> Text? {
+  claim (result is not none) == (@seat_with_key(key) is some(own) and @visitors()[own] == visitor)
+
+  seat = try @seat_with_key(key)
+  if @seats[seat].visitor != visitor { return none }
+  "You're already in that seat.\n{@look(seat)}"
+}
+
+pub fn Room.visitor_in(self, seat: Size) -> VisitorId? { @seats[seat].visitor }
+
+pub fn Room.rejoin(edit self, visitor: VisitorId, seat: Size, now: MonotonicTime) -> List<Notice> {
+  require not @seats[seat].is_bot()
+  claim if succeeds {
+    @visitors() == (old self).visitors().with_item_at(seat, visitor)
+  }
+
+  claim every index, other in old @seats { index == seat or @seats[index] == other }
+  claim every index, other in old @seats { @seats[index].holder == other.holder }
+  claim if fails { identical(self, old self) }
+
+  // While the room has my game's show, coming back tells me who won.
+  claim if succeeds
+      and @last_game is some(game)
+      and @seats[seat].key() is some(key)
+      and @player_keys.has(key) {
+    result.last() is some(notice)
+      and notice.to == visitor
+      and notice.text.contains(screen.outcome(game))
+  }
+
+  // Only the first player back to an empty game restarts the turn's clock.
+  claim @turn_began
+    == if succeeds and (old @seats).all(other => other.visitor is none) {
+      now
+    } else {
+      old @turn_began
+    }
+
+  @spend_allowance(@seats[seat].chair, now)
+  if @is_empty() { @turn_began = now }
+  @seats[seat].visitor = visitor
+  @seats[seat].is_watching = false  // The show was playing on their old connection.
+  var text = @look(seat)
+  if @seats[seat].key() is some(key) and @ending_for(key) is some(ending) {
+    text.add("{ending}Type show to watch it, or start for a new game.\n")
+  }
+
+  tell_each(@seats, _ => "{@seats[seat].name} is back.\n") + [Notice { to: visitor, text }]
+}
