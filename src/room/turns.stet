@@ -46,13 +46,16 @@ fn Room.play(edit self, play: Play, now: MonotonicTime) -> List<Notice> {
   make_move(edit game, play.mover, play.move)
   if play.move is :crank(_) and not game.is_over() { @turn_began = now }
   notices = announce(@seats, game, play)
-  if game.is_over() {
-    @last_game = @game.take()
-    @seats.retain(seat => not seat.is_away())
-    @seats = @seats.map(seat => Seat { ..seat, is_watching: seat.visitor is not none })
-  }
-
+  if game.is_over() { end_game(edit @game, edit @last_game, edit @seats) }
   notices
+}
+
+// Keeps the game for its show, which the people who are here then watch. Those who are away lose
+// their seats. This isn't a method, since a Room's claims don't allow it a game that's over.
+fn end_game(edit game: Game?, edit last_game: Game?, edit seats: List<Seat>) {
+  last_game = game.take()
+  seats.retain(seat => not seat.is_away())
+  seats = seats.map(seat => Seat { ..seat, is_watching: seat.visitor is not none })
 }
 
 fn Room.skip(edit self, skipper: Size, now: MonotonicTime) -> List<Notice> {
