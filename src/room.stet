@@ -73,96 +73,17 @@ pub fn Room.run(
   command: RoomCommand,
   now: MonotonicTime,
 ) -> List<Notice> fails Refusal {
+  // A refusal changes nothing, and nor does a command that only reads.
   claim if fails or command is :look | :hint | :preview(_) | :show { identical(self, old self) }
 
-  // While I'm at the table and it's my turn, nothing that anyone else sends changes the room,
-  // except a skip once I've had five minutes.
-  claim if old @game is some(before) and (old @seats)[before.seat_on_turn()].visitor is some(me) {
-    visitor == me or identical(self, old self) or (command is :skip and now - old @turn_began >= 5m)
-  }
+  // A command is accepted just when it should be, and then does what it should.
+  claim if (old self).should_accept(visitor, command, now) is some(verdict) { succeeds == verdict }
+  claim if succeeds { @has_obeyed(old self, visitor, command, now, result) }
+  claim if succeeds { @has_kept_records(old self, command, now) }
 
-  // A move or a skip is played just when its sender may ask for it and the game accepts it.
-  claim if command is :move(_) | :skip {
-    succeeds
-      == (old @game is some(before)
-        and (old self).play_for(visitor, command, now) is some(play)
-        and after_play(before, play) is not none)
-  }
-
-  claim if succeeds and command is :move(_) | :skip {
-    @has_played(old self, visitor, command, now, result)
-  }
-
-  // A player who is away can't hold up the game, and one who is here can only for five minutes.
-  // A bot can't be skipped.
-  claim if command is :skip {
-    succeeds
-      == (old @game is some(before) and match (old @seats)[before.seat_on_turn()].visitor {
-        none => (old @seats)[before.seat_on_turn()].holder is :person(_)
-        some(player) => player != visitor and now - old @turn_began >= 5m
-      })
-  }
-
-  // The clock starts with each turn, and no other command restarts it. The last crank begins none.
-  claim @turn_began
-    == if succeeds and command is :start | :skip | :move(:crank(_)) and @game is not none {
-      now
-    } else {
-      old @turn_began
-    }
-
-  // No game is started over one that's being played, or over its show.
-  claim if command is :start {
-    succeeds == (old @game is none and @seats.size >= min_players and not (old self).has_audience())
-      and @seats == old @seats
-  }
-
-  // Only a new game changes whose keys will get its result.
-  claim @player_keys
-    == if succeeds and command is :start {
-      @seats.filter_map(seat => seat.key())
-    } else {
-      old @player_keys
-    }
-
-  // A bot is seated last, and only a bot is dismissed. Neither happens during a game.
-  claim if succeeds and command is :add_bot(name, level) {
-    old @game is none
-      and @seats.last() is some(added)
-      and @seats
-        == old @seats + [Seat { name, holder: :bot(level), visitor: none, chair: added.chair }]
-  } else {
-    @allowances == old @allowances
-  }
-
-  claim if succeeds and command is :dismiss(name) {
-    old @game is none
-      and (old @seats).find_where(seat => seat.name == name) is some(index)
-      and (old @seats)[index].holder is :bot(_)
-      and @seats == (old @seats).without(index)
-  }
-
-  // A hint is given just when it's my turn and all my rivals are bots. It's a hard bot's turn, and
-  // only I read it.
-  claim if command is :hint {
-    succeeds
-      == (@game is some(game)
-        and @visitors().find(visitor) == game.seat_on_turn()
-        and every index, seat in @seats { index == game.seat_on_turn() or seat.holder is :bot(_) })
-  }
-
-  claim if succeeds and command is :hint and @game is some(game) {
-    result == [Notice { to: visitor, text: screen.hint(bot.choose_turn(game, :hard)) }]
-  }
-
-  // Anyone in a game may preview. It's for their own seat, and only they read it.
-  claim if command is :preview(_) { succeeds == (@game is not none) }
-  claim if succeeds and command is :preview(notches) and @game is some(game) {
-    @visitors().find(visitor) is some(own)
-      and result is [notice]
-      and is_for(notice, @seats[own])
-      and notice.text == screen.preview(game, own, notches) + prompt_and_reminder(@seats, game, own)
-  }
+  // Nobody can take my turn from me in its first five minutes, or hold up the game for longer.
+  claim @has_respected_turn(old self, visitor, command, now)
+  claim if command is :skip { succeeds == (old self).is_held_up(visitor, now) }
 
   seat = @seat_of(visitor)
   match command {

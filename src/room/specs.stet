@@ -11,6 +11,124 @@ spec fn Room.has_company(self) -> Bool { @visitors().any(visitor => visitor is n
 
 spec fn Room.has_audience(self) -> Bool { @seats.any(seat => seat.is_watching) }
 
+// ## Commands
+
+// Whether a command is to be accepted, or none if that's only tested.
+spec fn Room.should_accept(
+  self,
+  visitor: VisitorId,
+  command: RoomCommand,
+  now: MonotonicTime,
+) -> Bool? {
+  match command {
+    // Its sender may ask for it, and the game accepts it.
+    :move(_) | :skip => @game is some(game)
+      and @play_for(visitor, command, now) is some(play)
+      and after_play(game, play) is not none
+    // No game is started over one that's being played, or over its show.
+    :start => @game is none and @seats.size >= min_players and not @has_audience()
+    // It's my turn, and all my rivals are bots.
+    :hint => @game is some(game)
+      and @visitors().find(visitor) == game.seat_on_turn()
+      and every index, seat in @seats { index == game.seat_on_turn() or seat.holder is :bot(_) }
+    :preview(_) => @game is not none
+    :add_bot(_, _) | :dismiss(_) | :look | :show => none
+  }
+}
+
+// This is the room `before` once it has accepted a command, and sent these notices.
+spec fn Room.has_obeyed(
+  self,
+  before: Room,
+  visitor: VisitorId,
+  command: RoomCommand,
+  now: MonotonicTime,
+  notices: [Notice],
+) -> Bool {
+  match command {
+    :move(_) | :skip => @has_played(before, visitor, command, now, notices)
+    :start => @seats == before.seats
+    :add_bot(name, level) => @has_seated_bot(before, name, level)
+    :dismiss(name) => @has_dismissed(before, name)
+    :hint => @is_hint_for(visitor, notices)
+    :preview(notches) => @is_preview_for(visitor, notches, notices)
+    :look | :show => true
+  }
+}
+
+// A bot is seated last, and never during a game.
+spec fn Room.has_seated_bot(self, before: Room, name: Name, level: Level) -> Bool {
+  before.game is none
+    and @seats.last() is some(added)
+    and @seats
+      == before.seats + [Seat { name, holder: :bot(level), visitor: none, chair: added.chair }]
+}
+
+// Only a bot is dismissed, and never during a game.
+spec fn Room.has_dismissed(self, before: Room, name: Name) -> Bool {
+  before.game is none
+    and before.seats.find_where(seat => seat.name == name) is some(index)
+    and before.seats[index].holder is :bot(_)
+    and @seats == before.seats.without(index)
+}
+
+// A hint is a hard bot's turn, and only I read it.
+spec fn Room.is_hint_for(self, visitor: VisitorId, notices: [Notice]) -> Bool {
+  @game is some(game)
+    and bot.choose_turn(game, :hard) returns _
+    and screen.hint(bot.choose_turn(game, :hard)) returns _
+    and notices == [Notice { to: visitor, text: screen.hint(bot.choose_turn(game, :hard)) }]
+}
+
+// A preview is for my own seat, and only I read it.
+spec fn Room.is_preview_for(self, visitor: VisitorId, notches: Notches, notices: [Notice]) -> Bool {
+  @game is some(game)
+    and @visitors().find(visitor) is some(own)
+    and screen.preview(game, own, notches) returns _
+    and prompt_and_reminder(@seats, game, own) returns _
+    and notices is [notice]
+    and is_for(notice, @seats[own])
+    and notice.text == screen.preview(game, own, notches) + prompt_and_reminder(@seats, game, own)
+}
+
+// The clock starts with each turn, and the last crank begins none. Only a new game changes whose
+// keys will get its result, and only seating a bot uses an allowance.
+spec fn Room.has_kept_records(
+  self,
+  before: Room,
+  command: RoomCommand,
+  now: MonotonicTime,
+) -> Bool {
+  begins_turn = command is :start | :skip | :move(:crank(_)) and @game is not none
+  keys = if command is :start { @seats.filter_map(seat => seat.key()) } else { before.player_keys }
+  @turn_began == (if begins_turn { now } else { before.turn_began })
+    and @player_keys == keys
+    and (command is :add_bot(_, _) or @allowances == before.allowances)
+}
+
+// While I'm at the table and it's my turn, nothing that anyone else sends changes the room, except
+// a skip once I've had five minutes.
+spec fn Room.has_respected_turn(
+  self,
+  before: Room,
+  visitor: VisitorId,
+  command: RoomCommand,
+  now: MonotonicTime,
+) -> Bool {
+  game = before.game else return true
+  me = before.seats[game.seat_on_turn()].visitor else return true
+  visitor == me or identical(self, before) or (command is :skip and now - before.turn_began >= 5m)
+}
+
+// The visitor is waiting for a person who is away, or who has had five minutes. A bot never counts.
+spec fn Room.is_held_up(self, visitor: VisitorId, now: MonotonicTime) -> Bool {
+  game = @game else return false
+  match @seats[game.seat_on_turn()].visitor {
+    none => @seats[game.seat_on_turn()].holder is :person(_)
+    some(player) => player != visitor and now - @turn_began >= 5m
+  }
+}
+
 // ## Plays
 
 // The game that's being played, or else the one that's kept for the show.
