@@ -3,6 +3,7 @@ import net
 import random
 import tasks
 import server/scenarios { wait, write_bytes, write_bytes_until }
+import ./fixtures { key_in, rejoin_line }
 import ./main
 
 const settings: [Str] = ["--listen", "127.0.0.1:8090"]
@@ -40,6 +41,11 @@ pub fn read_until(connection: Str, text: Str) -> Text {
   write_bytes_until(connection, "", 1m, reply => reply.bytes().contains(text)).bytes().utf8_lossy()
 }
 
+// Sends each connection's text at the same time, in any order, and returns the replies.
+pub fn send_at_once(lines: [(Text, Text)]) -> List<Text> {
+  simulate(only: [], () => tasks.map(lines, ((name, text)) => send(name, text)))
+}
+
 pub fn wait_until(time: MonotonicTime) { wait(time - Clock.monotonic()) }
 
 // Returns what arrives at this time, once it has checked that nothing came sooner.
@@ -60,4 +66,41 @@ pub fn send_until(socket: net.Conn, text: Str, time: MonotonicTime) -> Text {
   })
 
   heard.utf8_lossy()
+}
+
+// ## Games
+
+// Seats a player in the attic, from the connection of that name. Returns their rejoin line.
+pub fn sit_down(name: Str) -> Text { rejoin_line(send(name, "join attic {name}\n")) }
+
+// When a game's first turn began, and by name, each person's rejoin line and first screen.
+pub data Started { began: MonotonicTime, rejoins: Map<Text, Text>, screens: Map<Text, Text> }
+
+// Starts a game in the attic for these people, and then these bots, such as "rex easy". Nobody has
+// anything left to read.
+pub fn start_game(people: [Str] = ["ann", "bo"], bots: [Str] = []) -> Started {
+  var rejoins = Map<Text, Text>(), screens = Map<Text, Text>(), heard = Map<Text, Text>()
+  for name in people {
+    heard[name] = send(name, "join attic {name}\n")
+    rejoins[name] = rejoin_line(heard[name])
+  }
+
+  for bot in bots { heard[people[0]].add(send(people[0], "bot {bot}\n")) }
+  for name in people { heard[name].add(receive(name)) }
+  began = Clock.monotonic()
+  for name in people {
+    screens[name] = send(name, if name == people[0] { "start\n" } else { "" })
+
+    // Each has been told their own key, and no other.
+    for owner, rejoin in rejoins {
+      expect (heard[name] + screens[name]).contains(key_in(rejoin)) == (owner == name)
+    }
+  }
+
+  Started { began, rejoins, screens }
+}
+
+// Has the players take this many turns between them, each of just `crank 1`.
+pub fn crank_turns(turns: Int, players: [Str] = ["ann", "bo"]) {
+  for turn in 0..turns { _ = send(players[turn % players.size], "crank 1\n") }
 }

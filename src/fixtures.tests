@@ -30,6 +30,14 @@ pub fn word_after(text: Str, label: Str) -> Text {
   rest.words().first() else panic("nothing follows the label")
 }
 
+// The line that gets a seat back, from the reply to the `join` that took it.
+pub fn rejoin_line(reply: Str) -> Text {
+  rest = reply.cut_text("To come back mid-game: ").1 else panic("the reply has no key")
+  "{rest.lines()[0]}\n"
+}
+
+pub fn key_in(rejoin: Str) -> Text { rejoin.words().get(2) else panic("the line has no key") }
+
 // The scores and the winners that a game's last crank printed.
 pub fn ending_in(text: Str) -> Text {
   before_show = text.cut_text("The lamp is lit").0

@@ -3,9 +3,10 @@ import net
 import tasks
 import server/scenarios { checkpoint, close, send_sigterm, wait, write_bytes }
 import ./clients {
-  dial, read_until, receive, receive_at, send, send_until, wait_until, with_deal, with_server,
+  crank_turns, dial, read_until, receive, receive_at, send, send_at_once, send_until, sit_down,
+  start_game, wait_until, with_deal, with_server,
 }
-import ./fixtures { ending_in, word_after }
+import ./fixtures { ending_in, key_in, rejoin_line, word_after }
 import ./outbox { max_outbox_size }
 
 with scenarios
@@ -93,7 +94,7 @@ test "a name is refused whichever seat has it" {
 
 test "when six join at once, five get a seat" {
   with_server(() => {
-    replies = simulate(only: [], () => tasks.map_index(6, i => send("p{i}", "join attic p{i}\n")))
+    replies = send_at_once(List.filled_by(6, i => ("p{i}", "join attic p{i}\n")))
     expect replies.count(reply => reply.ends_with("! That room has no free seat.\n")) == 1
     expect replies.count(reply => reply.contains(" joins. ")) == 5
     expect send("ann", "rooms\n").contains("No room has a free seat.")
@@ -154,13 +155,6 @@ fn roll_calls(first: Int, last: Int) -> Text {
 
 // ## Playing
 
-// Starts a game for ann and bo, and returns what each of them is first shown.
-fn start_game() -> (Text, Text) {
-  for name in ["ann", "bo"] { _ = send(name, "join attic {name}\n") }
-  _ = receive("ann")
-  (send("ann", "start\n"), receive("bo"))
-}
-
 test "a game needs two players, and takes no more once it has begun" {
   with_server(() => {
     expect send("cy", "join barn cy\nstart\n")
@@ -174,7 +168,8 @@ test "a game needs two players, and takes no more once it has begun" {
 
 test "both players follow a turn, and only one can play it" {
   with_server(() => {
-    (ann, bo) = start_game()
+    screens = start_game().screens
+    (ann, bo) = (screens["ann"], screens["bo"])
     expect ann.ends_with("Your turn: paint or swap (2 left), then crank 1, 2 or 3.\n")
     expect bo.ends_with("It's ann's turn.\n")
     expect send("bo", "crank 1\n") == "! It isn't your turn.\n"
@@ -222,7 +217,8 @@ fn wishes_in(text: Str) -> List<Text> {
 
 test "each player is shown their own wishes, whoever's turn it is" {
   with_server(() => {
-    (ann, bo) = start_game()
+    screens = start_game().screens
+    (ann, bo) = (screens["ann"], screens["bo"])
     (anns, bos) = (wishes_in(ann), wishes_in(bo))
     expect anns.size == 3 and bos.size == 3 and anns[1..] != bos[1..]
     expect wishes_in(send("bo", "look\n")) == bos
@@ -299,9 +295,8 @@ test "my half hour of silence starts again with a game, but not with a newcomer"
 test "waiting quietly through four slow turns doesn't cost me mine" {
   with_server(() => {
     names = ["ann", "bo", "cy", "di", "ed"]
-    for name in names { _ = send(name, "join attic {name}\n") }
-    began = Clock.monotonic()
-    _ = send("ann", "start\ncrank 1\n")
+    began = start_game(names).began
+    _ = send("ann", "crank 1\n")
     for seat in 1..4 {
       wait_until(began + 8m * seat)
       _ = send(names[seat], "crank 1\n")
@@ -368,20 +363,9 @@ test "one player can finish a game that the other has left, and then start anoth
 
 // ## Coming back
 
-// Starts a game for ann and bo, and returns the lines that get their seats back.
-fn start_game_with_keys() -> (Text, Text) {
-  key = word_after(send("ann", "join attic ann\n"), "rejoin attic ")
-  bo = send("bo", "join attic bo\nstart\n")
-  expect not bo.contains(key)
-  _ = receive("ann")
-  ("rejoin attic {key}\n", "rejoin attic {word_after(bo, "rejoin attic ")}\n")
-}
-
-fn start_game_with_key() -> Text { start_game_with_keys().0 }
-
 test "a player who was cut off finds the table as they left it" {
   with_server(() => {
-    rejoin = start_game_with_key()
+    rejoin = start_game().rejoins["ann"]
     _ = send("ann", "swap 1\n")
     before = send("ann", "look\n")
     close("ann")
@@ -392,7 +376,8 @@ test "a player who was cut off finds the table as they left it" {
 
 test "my own rejoin line leaves me in my seat, and any other is refused while I'm in it" {
   with_server(() => {
-    (ann, bo) = start_game_with_keys()
+    rejoins = start_game().rejoins
+    (ann, bo) = (rejoins["ann"], rejoins["bo"])
     began = Clock.monotonic()
     wait_until(began + 240s)
     table = send("ann", "look\n")
@@ -412,7 +397,7 @@ test "my own rejoin line leaves me in my seat, and any other is refused while I'
 
 test "my own rejoin line, in either case, uses none of my seat's allowance" {
   with_server(() => {
-    rejoin = start_game_with_key()
+    rejoin = start_game().rejoins["ann"]
     table = send("ann", "look\n")
     expect send("ann", (rejoin + rejoin.upper_ascii()).repeat(15))
       == "You're already in that seat.\n{table}".repeat(30)
@@ -431,9 +416,9 @@ test "help warns that leave can end a game" {
 test "a key is 32 hex digits, and is new even for the same name in the same room" {
   with_server(() => {
     keys = [
-      word_after(send("first", "join barn ann\n"), "rejoin barn "),
-      word_after(send("second", "join loft ann\n"), "rejoin loft "),
-      word_after(send("first", "leave\njoin barn ann\n"), "rejoin barn "),
+      key_in(rejoin_line(send("first", "join barn ann\n"))),
+      key_in(rejoin_line(send("second", "join loft ann\n"))),
+      key_in(rejoin_line(send("first", "leave\njoin barn ann\n"))),
     ]
     expect Set.of(keys).size == 3
     for key in keys {
@@ -444,7 +429,7 @@ test "a key is 32 hex digits, and is new even for the same name in the same room
 
 test "a wrong key gets no seat, and closes the connection" {
   with_server(() => {
-    rejoin = start_game_with_key()
+    rejoin = start_game().rejoins["ann"]
     close("ann")
     _ = receive("eve")
     guess = each(rejoin.replace("attic", "barn"), "{rejoin[..rejoin.size - 2]}\n")
@@ -456,11 +441,9 @@ test "a wrong key gets no seat, and closes the connection" {
 
 test "when several use one key at once, the turn is played once and one keeps the seat" {
   with_server(() => {
-    rejoin = start_game_with_key()
-    lines: List<(Text, Text)> = [("ann", ""), ("phone", rejoin), ("laptop", rejoin)]
-    replies = simulate(only: [], () => {
-      tasks.map(lines, ((name, line)) => send(name, "{line}crank 1\n"))
-    })
+    rejoin = start_game().rejoins["ann"]
+    crank = "crank 1\n"
+    replies = send_at_once([("ann", crank), ("phone", rejoin + crank), ("laptop", rejoin + crank)])
 
     expect replies.count(reply => reply.ends_with("! You've rejoined from elsewhere.\n")) == 2
     expect receive("bo").count("ann cranks") == 1
@@ -469,11 +452,10 @@ test "when several use one key at once, the turn is played once and one keeps th
 
 test "when a player comes back just as they're skipped, their turn is played once" {
   with_server(() => {
-    rejoin = start_game_with_key()
+    rejoin = start_game().rejoins["ann"]
     close("ann")
     _ = receive("ann")
-    lines: List<(Text, Text)> = [("ann", "{rejoin}crank 3\n"), ("bo", "skip\n")]
-    replies = simulate(only: [], () => tasks.map(lines, ((name, line)) => send(name, line)))
+    replies = send_at_once([("ann", "{rejoin}crank 3\n"), ("bo", "skip\n")])
 
     heard = replies[1] + receive("bo")
     expect heard.count(" cranks ") == 1
@@ -484,8 +466,8 @@ test "when a player comes back just as they're skipped, their turn is played onc
 
 test "a player who is cut off as the game ends learns who won, and how to see the show" {
   with_server(() => {
-    rejoin = start_game_with_key()
-    for turn in 0..19 { _ = send(["ann", "bo"][turn % 2], "crank 1\n") }
+    rejoin = start_game().rejoins["ann"]
+    crank_turns(19)
     is_before_last_crank = each(true, false)
     if is_before_last_crank { close("ann") }
     ending = ending_in(send("bo", "crank 1\n"))
@@ -511,8 +493,8 @@ test "a player who is cut off as the game ends learns who won, and how to see th
 
 test "a player whose line went dead unnoticed gets their seat back, and learns who won" {
   with_server(() => {
-    rejoin = start_game_with_key()
-    for turn in 0..20 { _ = send(["ann", "bo"][turn % 2], "crank 1\n") }
+    rejoin = start_game().rejoins["ann"]
+    crank_turns(20)
     wait(each(1s, 90s))
     _ = send("bo", "\n")
     _ = receive("phone")
@@ -532,9 +514,9 @@ test "a player whose line went dead unnoticed gets their seat back, and learns w
     wait(1m)
     expect receive("phone").count("Scene ") == 21
 
-    key = word_after(send("cy", "join attic cy\n"), "rejoin attic ")
+    newcomers_rejoin = sit_down("cy")
     _ = receive("laptop")
-    expect send("laptop", "rejoin attic {key}\n") == "cy is back.\nIn attic: ann, bo, cy.\n"
+    expect send("laptop", newcomers_rejoin) == "cy is back.\nIn attic: ann, bo, cy.\n"
   })
 }
 
@@ -542,7 +524,7 @@ test "a player whose line went dead unnoticed gets their seat back, and learns w
 
 test "a turn can be skipped after five minutes, whatever its player has done in them" {
   with_server(() => {
-    rejoin = start_game_with_key()
+    rejoin = start_game().rejoins["ann"]
     began = Clock.monotonic()
     tile = word_after(send("ann", "look\n"), "Tray: ").trim_suffix(",")
     wait_until(began + 100s)
@@ -579,11 +561,9 @@ test "a slow turn is still its player's until someone else skips it" {
 
 test "when a slow player cranks just as two others skip, one turn is played" {
   with_server(() => {
-    for name in ["ann", "bo", "cy"] { _ = send(name, "join attic {name}\n") }
-    _ = send("ann", "start\n")
+    _ = start_game(["ann", "bo", "cy"])
     wait(5m)
-    lines: List<(Text, Text)> = [("ann", "crank 3\n"), ("bo", "skip\n"), ("cy", "skip\n")]
-    replies = simulate(only: [], () => tasks.map(lines, ((name, line)) => send(name, line)))
+    replies = send_at_once([("ann", "crank 3\n"), ("bo", "skip\n"), ("cy", "skip\n")])
 
     expect replies.count(reply => reply.contains("! It")) == 2
     expect replies.all(reply => reply.count(" cranks ") == 1)
@@ -617,9 +597,9 @@ test "I'm cut off just 30 minutes after my last input, or the start of the last 
   happenings: [(Gap, Happening); 8],
 ) {
   with_server(() => {
-    rejoin = start_game_with_keys().1
+    rejoin = start_game().rejoins["bo"]
     var turns = if is_nearly_over { 18 } else { 0 }
-    for turn in 0..turns { _ = send(["ann", "bo"][turn % 2], "crank 1\n") }
+    crank_turns(turns)
     var time = Clock.monotonic(), deadline = time + 30m
     _ = send("ann", "look\n")
 
@@ -681,7 +661,7 @@ test "a bot's turn, and the one after it, start my half hour again" {
 test "if my half hour runs out during the show, I'm cut off only once it has ended" {
   with_server(() => {
     _ = start_game()
-    for turn in 0..18 { _ = send(["ann", "bo"][turn % 2], "crank 1\n") }
+    crank_turns(18)
     began = Clock.monotonic()
     _ = send("ann", "crank 1\n")
     wait(20m)
@@ -698,7 +678,8 @@ test "if my half hour runs out during the show, I'm cut off only once it has end
 
 test "a game whose players are all cut off waits for them, with a fresh clock" {
   with_server(() => {
-    (ann, bo) = start_game_with_keys()
+    rejoins = start_game().rejoins
+    (ann, bo) = (rejoins["ann"], rejoins["bo"])
     _ = send("ann", "swap 1\n")
     before = send("ann", "look\n")
     for name in ["ann", "bo"] { close(name) }
@@ -716,7 +697,7 @@ test "a game whose players are all cut off waits for them, with a fresh clock" {
 
 test "an empty game is gone after half an hour, or at once if everyone typed leave" {
   with_server(() => {
-    rejoin = start_game_with_key()
+    rejoin = start_game().rejoins["ann"]
     if each(true, false) {
       for name in ["ann", "bo"] { close(name) }
       wait(31m)
@@ -737,7 +718,8 @@ test "an empty game is gone after half an hour, or at once if everyone typed lea
 
 test "a game is kept if even one player went some other way than by leave" {
   with_server(() => {
-    (ann, bo) = start_game_with_keys()
+    rejoins = start_game().rejoins
+    (ann, bo) = (rejoins["ann"], rejoins["bo"])
     match each(0..4) {
       0 => close("ann")
       1 => _ = send("ann", "quit\n")
@@ -753,11 +735,11 @@ test "a game is kept if even one player went some other way than by leave" {
 
 test "when the last player goes just as another returns and a stranger joins, the game stands" {
   with_server(() => {
-    (ann, bo) = start_game_with_keys()
+    rejoins = start_game().rejoins
+    (ann, bo) = (rejoins["ann"], rejoins["bo"])
     before = send("ann", "look\n")
     close("ann")
-    lines: List<(Text, Text)> = [("bo", "leave\n"), ("ann", ann), ("cy", "join attic cy\n")]
-    replies = simulate(only: [], () => tasks.map(lines, ((name, line)) => send(name, line)))
+    replies = send_at_once([("bo", "leave\n"), ("ann", ann), ("cy", "join attic cy\n")])
 
     expect replies[1].contains("ann is back.\n{before}")
     expect replies[2].ends_with("! That room has no free seat.\n")
@@ -769,7 +751,7 @@ test "when the last player goes just as another returns and a stranger joins, th
 
 test "a rival who keeps reconnecting can't get me cut off, and then play my turn" {
   with_server(() => {
-    rejoin = start_game_with_key()
+    rejoin = start_game().rejoins["ann"]
     _ = send("ann", "crank 1\n")
     for i in 0..50 {
       _ = write_bytes("ann{i}", "{rejoin}leave\n".repeat(49) + rejoin, 0s)
@@ -784,22 +766,23 @@ test "a rival who keeps reconnecting can't get me cut off, and then play my turn
 
 test "a flood on one seat keeps nobody out of another, and its own only for a moment" {
   with_server(() => {
-    keys = ["ann", "bo"].map(name => word_after(send(name, "join attic {name}\n"), "rejoin attic "))
-    _ = send("cy", "join attic cy\nstart\n")
+    rejoins = start_game(["ann", "bo", "cy"]).rejoins
+    (ann, bo) = (rejoins["ann"], rejoins["bo"])
     close("bo")
-    _ = write_bytes("ann", "leave\nrejoin attic {keys[0]}\n".repeat(49), 0s)
-    _ = write_bytes("phone", "rejoin attic {keys[0]}\nleave\n".repeat(49), 0s)
-    expect send("bo", "rejoin attic {keys[1]}\n").contains("bo is back.")
+    _ = write_bytes("ann", "leave\n{ann}".repeat(49), 0s)
+    _ = write_bytes("phone", "{ann}leave\n".repeat(49), 0s)
+    expect send("bo", bo).contains("bo is back.")
     expect receive("phone").contains(too_fast)
     wait(1s)
-    expect send("laptop", "rejoin attic {keys[0]}\n").contains("ann is back.")
+    expect send("laptop", ann).contains("ann is back.")
   })
 }
 
 test "a rival who floods his own seat and leaves it doesn't keep me from mine, or from the result" {
   with_server(() => {
-    (ann, bo) = start_game_with_keys()
-    for turn in 0..20 { _ = send(["ann", "bo"][turn % 2], "crank 1\n") }
+    rejoins = start_game().rejoins
+    (ann, bo) = (rejoins["ann"], rejoins["bo"])
+    crank_turns(20)
     _ = receive("phone")
     for i in 0..20 { _ = write_bytes("ann{i}", ann, 0s) }
     _ = send("ann19", "leave\n")
@@ -825,18 +808,14 @@ fn flood_slow_reader(ann: net.Conn, rivals: [net.Conn], lines: [[Text; 2]], seco
 
 fn ask(socket: net.Conn, text: Str) -> Text { send_until(socket, text, Clock.monotonic() + 100ms) }
 
-// Returns the line that gets the seat back.
-fn sit_down(socket: net.Conn, name: Str) -> Text {
-  "rejoin attic {word_after(ask(socket, "join attic {name}\n"), "rejoin attic ")}\n"
-}
-
 test "rivals who keep leaving and rejoining can't cost a slow reader her turn" {
   set_time_limit(120s)
   with_server(() => {
     ann = dial()
-    _ = sit_down(ann, "ann")
+    _ = ask(ann, "join attic ann\n")
     var rivals = List.filled_by(4, _ => dial())
-    keys = List.filled_by(4, index => sit_down(rivals[index], "longestname{index}"))
+    keys =
+      List.filled_by(4, index => rejoin_line(ask(rivals[index], "join attic longestname{index}\n")))
     _ = ask(ann, "start\n")
     rivals.truncate(each(4, 3))
 
@@ -857,7 +836,7 @@ test "strangers who keep coming and going can't cost a slow reader her seat" {
   set_time_limit(120s)
   with_server(() => {
     ann = dial()
-    rejoin = sit_down(ann, "ann")
+    rejoin = rejoin_line(ask(ann, "join attic ann\n"))
     if each(true, false) {
       lines = List.filled_by(4, index => ["join attic longestname{index}\n", "leave\n"])
       flood_slow_reader(ann, lines.map(_ => dial()), lines, 600)
@@ -891,10 +870,10 @@ test "no burst of lines can fill my outbox, however many connections send it" (
   noises: [Noise; 4],
 ) {
   with_server(() => {
-    key = word_after(send("ann", "join attic longestname1\n"), "rejoin attic ")
+    rejoin = rejoin_line(send("ann", "join attic longestname1\n"))
     _ = send("bo", "join attic bo\n{if is_playing { "start\n" } else { "" }}")
     for i in 0..50 {
-      lines = noises.map(noise => noise.line("longername{i}", "rejoin attic {key}\n")).join("")
+      lines = noises.map(noise => noise.line("longername{i}", rejoin)).join("")
       _ = write_bytes("p{i}", "{lines.repeat(24)}quit\n", 0s)
     }
 
@@ -908,7 +887,7 @@ test "no burst of lines can fill my outbox, however many connections send it" (
 fn play_to_the_end() {
   _ = start_game()
   expect send("ann", "show\n") == "! The show comes at the end of a game.\n"
-  for turn in 0..20 { _ = send(["ann", "bo"][turn % 2], "crank 1\n") }
+  crank_turns(20)
   expect receive("ann").ends_with("the show begins. Press Enter to stop it.\n")
 }
 
@@ -933,9 +912,8 @@ test "the show plays by itself after the last turn, and one viewer can stop or r
 test "a show ends with the scores, and names all who share the win" {
   with_deal([1, 2, 3, 4], () => {
     names = ["ann", "bo", "cy"]
-    for name in names { _ = send(name, "join attic {name}\n") }
-    _ = send("ann", "start\n")
-    for turn in 0..24 { _ = send(names[turn % 3], "crank 1\n") }
+    _ = start_game(names)
+    crank_turns(24, names)
     wait(1m)
     for name in names {
       seen = receive(name)
@@ -959,7 +937,7 @@ fn windows_in(text: Str) -> List<Text> {
 
 test "the whole show has the windows that we saw as we played" {
   with_server(() => {
-    var table = start_game().0, position = 0
+    var table = start_game().screens["ann"], position = 0
     var seen = Map.of_pairs([(position, windows_in(table)[0])])
     for turn in 0..20 {
       (mover, notches) = (["ann", "bo"][turn % 2], [3, 1, 2][turn % 3])
@@ -1007,8 +985,8 @@ test "a rival who starts a new game at once can't take the show from me" {
 
 test "a new game can start however the last viewer's show ends" {
   with_server(() => {
-    rejoin = start_game_with_key()
-    for turn in 0..20 { _ = send(["ann", "bo"][turn % 2], "crank 1\n") }
+    rejoin = start_game().rejoins["ann"]
+    crank_turns(20)
     _ = send("cy", "join attic cy\n")
     expect send("bo", "start\n").ends_with("! ann is still watching the show.\n")
     match each(0..5) {
@@ -1060,8 +1038,8 @@ test "an empty line, start, show, leave or quit stops my show or replay, once it
 
 test "half a line, and then 50 lines a second, leave my show whole and on time" {
   with_server(() => {
-    rejoin = start_game_with_key()
-    for turn in 0..19 { _ = send(["ann", "bo"][turn % 2], "crank 1\n") }
+    rejoin = start_game().rejoins["ann"]
+    crank_turns(19)
     ann = dial()
     _ = send_until(ann, "{rejoin}lo", Clock.monotonic() + 1s)
     cranked = Clock.monotonic()
@@ -1084,8 +1062,8 @@ data Heckle { is_stranger: Bool, noise: Noise, pause: Pause }
 
 test "if I just watch, I get the whole show, whatever the others do" (heckles: [Heckle; 6]) {
   with_server(() => {
-    rejoin = start_game_with_key()
-    for turn in 0..20 { _ = send(["ann", "bo"][turn % 2], "crank 1\n") }
+    rejoin = start_game().rejoins["ann"]
+    crank_turns(20)
     for heckle in heckles {
       name = if heckle.is_stranger { "cy" } else { "ann" }
       _ = send(name, heckle.noise.line(name, rejoin))
@@ -1130,8 +1108,8 @@ test "whatever else I send, and however fast, each scene comes whole and just wh
   chatter: [(Remark, Repeats); 22],
 ) {
   with_server(() => {
-    rejoin = start_game_with_keys().1
-    for turn in 0..19 { _ = send(["ann", "bo"][turn % 2], "crank 1\n") }
+    rejoin = start_game().rejoins["bo"]
+    crank_turns(19)
     bo = dial()
     began = Clock.monotonic()
     _ = send_until(bo, "{rejoin}crank 1\n{if is_replay { "show\n" } else { "" }}", began + 10ms)

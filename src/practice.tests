@@ -1,22 +1,19 @@
 // Games with bots, on the real main with a simulated network and clock.
-import tasks
 import server/scenarios { checkpoint, close, send_sigterm, wait, write_bytes }
-import ./clients { read_until, receive, receive_at, send, wait_until, with_deal, with_server }
-import ./fixtures { ending_in, word_after }
+import ./clients {
+  read_until, receive, receive_at, send, send_at_once, sit_down, start_game, wait_until, with_deal,
+  with_server,
+}
+import ./fixtures { ending_in, rejoin_line, word_after }
 import ./outbox { max_outbox_size }
 
 with scenarios
-
-// Seats ann alone in the attic, and returns the line that gets her seat back.
-fn sit_down() -> Text {
-  "rejoin attic {word_after(send("ann", "join attic ann\n"), "rejoin attic ")}\n"
-}
 
 // ## Seats
 
 test "a bot is seated and dismissed as a person joins and leaves" {
   with_server(() => {
-    _ = sit_down()
+    _ = sit_down("ann")
     expect send("ann", "start\n")
       == "! A game needs at least 2 players. Add one with: bot rex easy\n"
     expect send("ann", "bot rex hard\n")
@@ -46,7 +43,7 @@ test "a bot is seated and dismissed as a person joins and leaves" {
 
 test "bots can fill a room, but don't keep it once the last person has gone" {
   with_server(() => {
-    _ = sit_down()
+    _ = sit_down("ann")
     _ = send("ann", "bot b1 easy\nbot b2 easy\nbot b3 hard\nbot b4 hard\n")
     expect send("ann", "bot b5 easy\n") == "! That room has no free seat.\n"
     expect send("ann", "rooms\n").starts_with("No room has a free seat.")
@@ -60,14 +57,10 @@ test "bots can fill a room, but don't keep it once the last person has gone" {
 
 test "when two bots and a person want the last seat at once, one gets it" {
   with_server(() => {
-    _ = sit_down()
+    _ = sit_down("ann")
     _ = send("bo", "join attic bo\nbot b1 easy\nbot b2 easy\n")
-    lines: List<(Text, Text)> = [
-      ("ann", "bot rex easy\n"),
-      ("bo", "bot max hard\n"),
-      ("cy", "join attic cy\n"),
-    ]
-    replies = simulate(only: [], () => tasks.map(lines, ((name, line)) => send(name, line)))
+    replies =
+      send_at_once([("ann", "bot rex easy\n"), ("bo", "bot max hard\n"), ("cy", "join attic cy\n")])
     expect replies.count(reply => reply.contains("! That room has no free seat.\n")) == 2
   })
 }
@@ -116,7 +109,7 @@ fn pass_to_rex(level: Str) -> MonotonicTime {
 
 test "a bot plays its best turn after two seconds, whatever is typed meanwhile" {
   with_deal([each(1, 2, 3), pine_shelter_home, tree_house_sun_tree_rain], () => {
-    _ = sit_down()
+    _ = sit_down("ann")
     level = each("easy", "hard")
     began = pass_to_rex(level)
     wait_until(began + 1s)
@@ -143,7 +136,7 @@ test "a bot plays its best turn after two seconds, whatever is typed meanwhile" 
 test "a bot that can't score paints what it wishes for on the far layer" {
   hand = each(neighbors_ridge_woods, woods_ridge_neighbors)
   with_deal([each(1, 2, 3), hand, sun_house_rain_hill_sun], () => {
-    _ = sit_down()
+    _ = sit_down("ann")
     (level, second_paint) = each(("easy", ""), ("hard", "rex paints hill on far 3.\n"))
     expect receive_at("ann", pass_to_rex(level) + 2s)
       .starts_with("rex paints house on far 2.\n{second_paint}\nrex cranks 1 notch.\n")
@@ -152,7 +145,7 @@ test "a bot that can't score paints what it wishes for on the far layer" {
 
 test "a bot waits in an empty game, and plays once, two seconds after someone returns" {
   with_server(() => {
-    rejoin = sit_down()
+    rejoin = sit_down("ann")
     began = pass_to_rex("hard")
     before = send("ann", "look\n")
     wait_until(began + 1s)
@@ -171,8 +164,7 @@ test "a bot waits in an empty game, and plays once, two seconds after someone re
 
 test "pasting my own rejoin line doesn't cost me a game against a bot" {
   with_server(() => {
-    rejoin = sit_down()
-    _ = send("ann", "bot rex easy\nstart\n")
+    rejoin = start_game(["ann"], ["rex easy"]).rejoins["ann"]
     table = send("ann", "look\n")
     expect send("ann", rejoin) == "You're already in that seat.\n{table}"
     expect send("ann", "crank 1\n").starts_with("\nann cranks 1 notch.\n")
@@ -181,7 +173,7 @@ test "pasting my own rejoin line doesn't cost me a game against a bot" {
 
 test "a return restarts a bot's two seconds only if the game was empty" {
   with_server(() => {
-    rejoin = sit_down()
+    rejoin = sit_down("ann")
     _ = receive("phone")
     began = pass_to_rex("easy")
     was_empty = each(true, false)
@@ -216,7 +208,7 @@ test "a bot can go first, and plays once however many are watching" {
 
 test "four bots play in order, end the game for the whole show, and stay for the next" {
   with_server(() => {
-    _ = send("ann", "join attic ann\nbot b1 easy\nbot b2 hard\nbot b3 hard\nbot b4 hard\nstart\n")
+    _ = start_game(["ann"], ["b1 easy", "b2 hard", "b3 hard", "b4 hard"])
     var heard = ""
     for _ in 0..5 {
       cranked = Clock.monotonic()
@@ -243,7 +235,7 @@ test "four bots play in order, end the game for the whole show, and stay for the
 
 test "a bot can be dismissed during the show, which still has its score" {
   with_deal([1, pine_shelter_home, tree_house_sun_tree_rain], () => {
-    _ = send("ann", "join attic ann\nbot rex easy\nstart\n")
+    _ = start_game(["ann"], ["rex easy"])
     for line in ["dismiss ann\n", "dismiss max\n"] {
       expect send("ann", line) == "! A game is already being played.\n"
     }
@@ -272,15 +264,15 @@ test "a bot can be dismissed during the show, which still has its score" {
 
 test "a room is offered again when a bot ends its game, without those who are away" {
   with_server(() => {
-    _ = sit_down()
-    key = word_after(send("bo", "join attic bo\nbot rex hard\nstart\nquit\n"), "rejoin attic ")
+    _ = sit_down("ann")
+    rejoin = rejoin_line(send("bo", "join attic bo\nbot rex hard\nstart\nquit\n"))
     for _ in 0..8 {
       _ = send("ann", "crank 1\nskip\n")
       wait(2s)
     }
 
     expect send("cy", "rooms\n").ends_with("\nIn attic: ann, rex (hard bot).\n")
-    expect send("cy", "rejoin attic {key}\n").starts_with("That game is over.\n")
+    expect send("cy", rejoin).starts_with("That game is over.\n")
   })
 }
 
@@ -305,7 +297,7 @@ test "each room's bot keeps its own time, even if its person has stopped reading
 
 test "a shutdown doesn't wait for a bot" {
   with_server(() => {
-    _ = sit_down()
+    _ = sit_down("ann")
     _ = pass_to_rex("easy")
     since = checkpoint()
     send_sigterm()
@@ -318,7 +310,7 @@ test "a shutdown doesn't wait for a bot" {
 
 test "a hint is a hard bot's turn with the actions that I have left, and changes nothing" {
   with_deal([neighbors_moors_rainbow, each(1, 2, 3), house_house_tree_hill_tree], () => {
-    _ = send("ann", "join attic ann\nbot rex easy\nstart\n")
+    _ = start_game(["ann"], ["rex easy"])
     before = send("ann", "look\n")
     expect send("ann", "hint\n")
       == "Hint: paint house near 1, paint house near 2, crank 1 (2 points).\n"

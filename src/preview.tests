@@ -1,7 +1,9 @@
 // Previews, on the real main with a simulated network and clock.
-import tasks
 import server/scenarios { close, wait }
-import ./clients { receive, receive_at, send, wait_until, with_deal, with_server }
+import ./clients {
+  crank_turns, receive, receive_at, send, send_at_once, start_game, wait_until, with_deal,
+  with_server,
+}
 import ./fixtures { view_of }
 import ./picture
 
@@ -21,16 +23,6 @@ const usual_deal = [
 const no_points = "Scores: ann 0, bo 0\n"
 const fresh_turn = "Your turn: paint or swap (2 left), then crank 1, 2 or 3.\n"
 
-// Starts a game between ann and either bo or an easy bot, rex. Returns when ann's turn began.
-fn start_against(rival: Str) -> MonotonicTime {
-  _ = send("ann", "join attic ann\n")
-  _ = if rival == "rex" { send("ann", "bot rex easy\n") } else { send("bo", "join attic bo\n") }
-  began = Clock.monotonic()
-  _ = send("ann", "start\n")
-  _ = receive("bo")
-  began
-}
-
 // A preview's first line and its window. In `view`, capitals are near.
 fn opening(notches: Str, view: Str, position: Size) -> Text {
   "If the crank turned {notches} now:\n{picture.draw(view_of(view), position)}"
@@ -38,7 +30,7 @@ fn opening(notches: Str, view: Str, position: Size) -> Text {
 
 test "a preview has the window, the scores and my prompt, and only I read it" {
   with_deal(usual_deal, () => {
-    _ = start_against("bo")
+    _ = start_game()
     before = send("ann", "look\n")
     ending = "{no_points}Round 1 of 10. {fresh_turn}"
     expect send("ann", "preview 1\n") == opening("1 notch", ". . hill TREE . .", 1) + ending
@@ -50,7 +42,7 @@ test "a preview has the window, the scores and my prompt, and only I read it" {
 
 test "with no actions left, a preview has the picture and the points that my crank then brings" {
   with_deal(usual_deal, () => {
-    _ = start_against("bo")
+    _ = start_game()
     _ = send("ann", "paint hill near 1\npaint rain near 3\n")
     before = send("ann", "look\n")
     prompt = "Round 1 of 10. Your turn: crank 1, 2 or 3.\n"
@@ -70,7 +62,7 @@ test "a preview doesn't give away a rival's wishes, even those that the crank wo
   deck = neighbors_home_hermitage_postcard
   with_deal([avenue_ridge_rainbow, deck, hill_rain_house_house_tree], () => {
     rival = each("bo", "rex")
-    _ = start_against(rival)
+    _ = if rival == "bo" { start_game() } else { start_game(["ann"], ["rex easy"]) }
     _ = send("ann", "paint hill near 1\npaint rain near 3\n")
     expect send("ann", "preview 2\n")
       == opening("2 notches", ". TREE HILL . RAIN house", 2)
@@ -89,7 +81,7 @@ test "a preview doesn't give away a rival's wishes, even those that the crank wo
 
 test "a preview on a rival's turn shows a tile that's hidden now, and ends as look does" {
   with_deal(usual_deal, () => {
-    _ = start_against("bo")
+    _ = start_game()
     expect send("ann", "crank 1\n").contains("\nfar  .     .     hill  ?     .     .     <")
     preview =
       opening("1 notch", ". TREE sun . . house", 2) + "{no_points}Round 1 of 10. It's bo's turn.\n"
@@ -104,7 +96,7 @@ test "a preview on a rival's turn shows a tile that's hidden now, and ends as lo
 
 test "a preview counts the points from the last crank, but doesn't repeat its wishes" {
   with_deal(usual_deal, () => {
-    _ = start_against("bo")
+    _ = start_game()
     table = send("ann", "paint house near 1\npaint house near 2\ncrank 1\n")
     expect table.contains("* ann +2 Good Neighbors") and table.contains("1. Postcard")
     _ = receive("bo")
@@ -116,7 +108,7 @@ test "a preview counts the points from the last crank, but doesn't repeat its wi
 
 test "a preview needs 1, 2 or 3 notches, and a game" {
   with_deal(usual_deal, () => {
-    _ = start_against("bo")
+    _ = start_game()
     for details in ["", " 0", " 4", " -1", " two", " 1 2"] {
       expect send("ann", "preview{details}\n")
         == "! Give the notches to preview, as in: preview 2\n"
@@ -131,8 +123,8 @@ test "a preview needs 1, 2 or 3 notches, and a game" {
 
 test "a preview of the last crank names no winner, and starts no show" {
   with_deal(usual_deal, () => {
-    _ = start_against("bo")
-    for turn in 0..19 { _ = send(["ann", "bo"][turn % 2], "crank 1\n") }
+    _ = start_game()
+    crank_turns(19)
     _ = receive("bo")
     expect send("bo", "preview 3\n")
       == opening("3 notches", ". . . . . .", 22) + "{no_points}Round 10 of 10. {fresh_turn}"
@@ -148,7 +140,7 @@ test "a preview of the last crank names no winner, and starts no show" {
 
 test "a preview doesn't restart the turn's five minutes" {
   with_deal(usual_deal, () => {
-    wait_until(start_against("bo") + 240s)
+    wait_until(start_game().began + 240s)
     expect send("ann", "preview 1\n").starts_with("If the crank")
     expect send("bo", "skip\n")
       == "! It's ann's turn, and they're still here. You can skip them in 60 seconds.\n"
@@ -157,7 +149,7 @@ test "a preview doesn't restart the turn's five minutes" {
 
 test "a bot plays the same turn at the same time, whether or not I preview" {
   with_deal(usual_deal, () => {
-    _ = start_against("rex")
+    _ = start_game(["ann"], ["rex easy"])
     cranked = Clock.monotonic()
     _ = send("ann", "crank 1\n")
     wait_until(cranked + 1s)
@@ -174,9 +166,8 @@ test "a bot plays the same turn at the same time, whether or not I preview" {
 
 test "when I preview just as a rival cranks, it's wholly from before that crank or after it" {
   with_deal(usual_deal, () => {
-    _ = start_against("bo")
-    lines: List<(Text, Text)> = [("ann", "crank 1\n"), ("bo", "preview 1\n")]
-    replies = simulate(only: [], () => tasks.map(lines, ((name, line)) => send(name, line)))
+    _ = start_game()
+    replies = send_at_once([("ann", "crank 1\n"), ("bo", "preview 1\n")])
     (ann, bo) = (replies[0] + receive("ann"), replies[1] + receive("bo"))
 
     news = "\nann cranks 1 notch.\n"
