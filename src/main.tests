@@ -260,17 +260,6 @@ test "a player who goes silent is away after half an hour" {
   })
 }
 
-test "neither news from the room nor half a line keeps a silent player at the table" {
-  with_server(() => {
-    _ = start_game()
-    _ = send("bo", each("", "cra"))
-    wait(20m)
-    _ = send("ann", "crank 1\n")
-    wait(11m)
-    expect send("ann", "skip\n").contains("ann cranks 1 notch for bo.")
-  })
-}
-
 test "my half hour of silence starts again with a game, but not with a newcomer" {
   with_server(() => {
     joined = Clock.monotonic()
@@ -556,6 +545,19 @@ test "a slow turn is still its player's until someone else skips it" {
     expect send("ann", "skip\n") == "! It's ann's turn, and they're still here.\n"
     expect send("bo", "crank 1\n") == "! It isn't your turn.\n"
     expect send("ann", "crank 2\n").starts_with("\nann cranks 2 notches.\n")
+  })
+}
+
+test "a player who sits silent through their turn can be skipped, and isn't cut off" {
+  with_server(() => {
+    _ = start_game()
+    _ = send("bo", each("", "cra"))
+    wait(20m)
+    _ = send("ann", "crank 1\n")
+    wait(11m)
+    expect receive("ann") == ""
+    expect send("ann", "skip\n").contains("ann cranks 1 notch for bo.")
+    expect receive("bo").ends_with("It's ann's turn.\n")
   })
 }
 
