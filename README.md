@@ -105,3 +105,4 @@ The proofs are about commands that finish, and only the game's crank is proved n
 | hall, outbox | All the rooms, and who is told what |
 | main, talk, autoplay | The listener, each connection's loop, and the task that plays the bots |
 | room/specs, room/privacy, proofs/ | The terms of the room's claims, the proof that wishes stay private, and lemmas |
+| simulated/ | Tests that run the whole server on a simulated network, with a file for each topic |

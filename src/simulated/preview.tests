@@ -1,18 +1,17 @@
-// Previews, on the real main with a simulated network and clock.
+// Previews of a crank.
 import server/scenarios { close, wait }
+import ../fixtures { view_of }
+import ../picture
 import ./clients {
-  crank_turns, receive, receive_at, send, send_at_once, start_game, wait_until, with_deal,
-  with_server,
+  crank_turns, hill_rain_house_house_tree, receive, receive_at, send, send_at_once, start_game,
+  wait_until, with_deal, with_server,
 }
-import ./fixtures { view_of }
-import ./picture
 
 with scenarios
 
-// Seeds, found by search, and the top of the deck or the tray that each deals.
+// Seeds, found by search, and the top of the deck that each deals.
 const neighbors_home_hermitage_postcard: u64 = 22904
 const avenue_ridge_rainbow: u64 = 32781
-const hill_rain_house_house_tree: u64 = 319
 
 const usual_deal = [
   neighbors_home_hermitage_postcard,

@@ -1,14 +1,18 @@
-// Helpers for the tests that run the real main on a simulated network and clock.
+// The tests in this folder run the real main on a simulated network and clock. These are the
+// helpers that they share.
 import net
 import random
 import tasks
 import server/scenarios { wait, write_bytes, write_bytes_until }
-import ./fixtures { key_in, rejoin_line }
-import ./main
+import ../fixtures { key_in, rejoin_line }
+import ../main
 
 const settings: [Str] = ["--listen", "127.0.0.1:8090"]
 
 pub fn with_server(scenario: fn()) { scenarios.run(main.main, settings: settings, scenario) }
+
+// A seed for the bag, found by search, and named for the tray that it deals.
+pub const hill_rain_house_house_tree: u64 = 319
 
 // Gives these seeds to the first game's shuffles: each seat's deck in turn, and then the bag.
 pub fn with_deal(seeds: [u64], scenario: fn()) {
@@ -29,6 +33,8 @@ Stacker is Random {
     List.filled_by(count, _ => u8(@rng.below(256)))
   }
 }
+
+// ## Connections
 
 // Sends text on the named connection, which stays open, and returns what arrives within a second.
 pub fn send(connection: Str, text: Str) -> Text {
@@ -103,4 +109,39 @@ pub fn start_game(people: [Str] = ["ann", "bo"], bots: [Str] = []) -> Started {
 // Has the players take this many turns between them, each of just `crank 1`.
 pub fn crank_turns(turns: Int, players: [Str] = ["ann", "bo"]) {
   for turn in 0..turns { _ = send(players[turn % players.size], "crank 1\n") }
+}
+
+// ## Refusals that several files expect
+
+pub const too_fast = "! That seat is changing hands too fast. Try again in a moment.\n"
+
+pub fn too_soon(name: Str, time_left: Str) -> Text {
+  "! It's {name}'s turn, and they're still here. You can skip them in {time_left}.\n"
+}
+
+// ## Noise
+
+// A command that a nuisance might send.
+pub type Noise =
+  | join
+  | rejoin
+  | leave
+  | bot
+  | dismiss
+  | start
+  | skip
+  | swap
+  | crank
+  | preview
+  | show
+
+pub fn Noise.line(self, name: Str, rejoin: Str) -> Text {
+  match self {
+    :join => "join attic {name}\n"
+    :rejoin => rejoin
+    :bot => "bot longestname2 hard\n"
+    :dismiss => "dismiss longestname2\n"
+    :swap | :crank | :preview => "{@name} 1\n"
+    else => "{@name}\n"
+  }
 }

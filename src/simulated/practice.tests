@@ -1,11 +1,11 @@
-// Games with bots, on the real main with a simulated network and clock.
+// Games with bots, and hints.
 import server/scenarios { checkpoint, close, send_sigterm, wait, write_bytes }
+import ../fixtures { ending_in, rejoin_line, word_after }
+import ../outbox { max_outbox_size }
 import ./clients {
   read_until, receive, receive_at, send, send_at_once, sit_down, start_game, wait_until, with_deal,
   with_server,
 }
-import ./fixtures { ending_in, rejoin_line, word_after }
-import ./outbox { max_outbox_size }
 
 with scenarios
 
