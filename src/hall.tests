@@ -1,10 +1,20 @@
+// These tests drive a hall with no network, in one of two ways.
+//
+// A Party owns its hall as a plain value. So a test can look inside it, copy it to try a command
+// without changing it, and play two halls side by side. That suits a few guests and a model.
+//
+// The tests from "The shared hall" on go through the `Shared` port by `run_line`, as the server
+// does. They need any number of visitors, a change that costs what a real one does, or the bots'
+// task.
 import random
 import sim
 import ./autoplay
-import ./fixtures { ending_in, word_after }
+import ./fixtures { ending_in, rejoin_line }
 import ./outbox { max_outbox_size }
 import ./protocol { RoomCommand }
 import ./scenery { Scenery }
+
+// ## A party of four
 
 type Guest = Int where 0 <= it < 4
 
@@ -54,9 +64,7 @@ fn Party.take_step(edit self, guest: Guest, step: Step) {
       reply = @attempt(guest, protocol.parse("join {room} p{guest}"))
 
       // There's no key for a visitor who was refused, or who is being hung up on.
-      if reply.contains("rejoin {room} ") {
-        @rejoins[guest] = :rejoin(room, word_after(reply, "rejoin {room} "))
-      }
+      if reply.contains("rejoin {room} ") { @rejoins[guest] = protocol.parse(rejoin_line(reply)) }
     }
     :rejoin(owner) => _ = @attempt(guest, @rejoins[owner])
     :leave => _ = @attempt(guest, :leave)
@@ -251,170 +259,6 @@ test "whenever I'm seated, my key only shows me the table, and any other key is 
   }
 }
 
-// ## Crowds
-
-fn run_line(id: VisitorId, line: Str) -> Text {
-  shared_state.change(Shared, (hall, tx) => {
-    hall.run(edit tx, id, protocol.parse(line))
-    hall.take_mail(id).text
-  }) catch refusal {
-    refusal.reason
-  }
-}
-
-fn newcomer() -> VisitorId { shared_state.change(Shared, (hall, _) => hall.arrive()) }
-
-fn hang_up(id: VisitorId) {
-  shared_state.change(Shared, (hall, tx) => hall.depart(edit tx, id))
-}
-
-test "no command's work grows with the crowd in other rooms" with Shared = new() {
-  is_crowded = each(false, true)
-  if is_crowded {
-    for i in 0..20_000 { _ = run_line(newcomer(), "join room{i} ann") }
-    for i in 0..1000 { _ = empty_game("empty{i}") }
-  }
-
-  // A test counts this in steps. There are too few for any of these commands to visit every room.
-  tasks.isolated(limits: tasks.Limits { cpu: :total(4ms) }, () => {
-    for i in 0..10 {
-      (ann, bo) = (newcomer(), newcomer())
-      key = word_after(run_line(ann, "join attic{i} ann"), "rejoin attic{i} ")
-      _ = run_line(bo, "join attic{i} bo")
-      tour = "help,rules,rooms,show,bot rex easy,dismiss rex,start,look,hint,preview 3,paint hill far 1,swap 1,crank 1,skip,leave"
-      for line in tour.split(',') { _ = run_line(ann, line) }
-      expect run_line(ann, "rejoin attic{i} {key}").ends_with("It's bo's turn.\n")
-      for id in [ann, bo] { hang_up(id) }
-    }
-  })
-}
-
-// Starts a game whose players then go. Returns the line that gets ann's seat back.
-fn empty_game(room: Str, exit: Exit = :disconnected) -> Text {
-  (ann, bo) = (newcomer(), newcomer())
-  key = word_after(run_line(ann, "join {room} ann"), "rejoin {room} ")
-  for line in ["join {room} bo", "start"] { _ = run_line(bo, line) }
-  for id in [ann, bo] {
-    if exit is :typed_leave { _ = run_line(id, "leave") }
-    hang_up(id)
-  }
-
-  "rejoin {room} {key}"
-}
-
-test "the 1,001st empty game drops the one that has been empty longest" with Shared = new() {
-  rejoins = List.filled_by(1000, i => empty_game("room{i}"))
-
-  // A game goes to the back of the line if someone returns, and out of it while they stay.
-  (passer, stayer) = (newcomer(), newcomer())
-  expect run_line(passer, rejoins[0]).starts_with("ann is back.")
-  hang_up(passer)
-  expect run_line(stayer, rejoins[1]).starts_with("ann is back.")
-  _ = empty_game("thousandth")
-
-  // Rooms that aren't kept push nothing out.
-  _ = empty_game("left", :typed_leave)
-  loner = newcomer()
-  _ = run_line(loner, "join lobby ann")
-  hang_up(loner)
-
-  _ = empty_game("onemore")
-  for i, rejoin in rejoins {
-    expect run_line(newcomer(), rejoin)
-      .starts_with(if i == 2 { "! No seat" } else { "ann is back." })
-  }
-}
-
-// ## Floods
-
-type Prank = sit | leave | hang_up | bot | dismiss | ask(RoomCommand)
-
-// A rival of ann's. Every name is as long as it can be, so that the room's news is too.
-data Prankster { id: VisitorId, rejoin: Text = "" }
-
-fn Prankster.play(edit self, number: Guest, prank: Prank) {
-  match prank {
-    :sit => {
-      reply = run_line(@id, "join longestroom1 longestname{number}")
-      if reply.cut_text("mid-game: ").1 is some(rest) { @rejoin = rest.lines()[0] }
-      _ = run_line(@id, @rejoin)
-    }
-    :leave => _ = run_line(@id, "leave")
-    :hang_up => {
-      hang_up(@id)
-      @id = newcomer()
-    }
-    :bot => _ = run_line(@id, "bot longestbot0{number} hard")
-    :dismiss => _ = run_line(@id, "dismiss longestbot0{number}")
-    :ask(command) => shared_state.change(
-      Shared,
-      (hall, tx) => hall.run(edit tx, @id, :in_room(command)),
-    ) catch _ {}
-  }
-}
-
-test "whatever four rivals keep doing, one who reads 2 KB a second keeps up with it" (
-  pranks: [(Guest, Prank); 12],
-) with Shared = new() {
-  set_time_limit(120s)
-  var rivals = List.filled_by(4, _ => Prankster { id: newcomer() })
-  ann = newcomer()
-  _ = run_line(ann, "join longestroom1 longestname9")
-
-  // Each prank is followed by its opposite, so that a flood can go on.
-  undoing = pranks.map(
-    ((number, prank)) => (
-      number,
-      match prank {
-        :sit => Prank.leave
-        :leave | :hang_up => :sit
-        :bot => :dismiss
-        :dismiss => :bot
-        :ask(_) => prank
-      },
-    )
-  )
-
-  var sizes = List<Int>(), unread = 0
-  for _ in 0..60 {
-    for _ in 0..5 {
-      for (number, prank) in pranks + undoing { rivals[number].play(number, prank) }
-    }
-
-    size = run_line(ann, "").size
-    sizes.push(size)
-    expect unread + size < max_outbox_size
-    unread = max(unread + size - 2000, 0)
-    _ = tasks.sleep(1s)
-  }
-
-  // Once the bursts are over, she gains on the flood, however long it lasts.
-  expect sizes[30..].sum() < 30 * 2000
-}
-
-test "wherever I sit, and whatever the others do, my seat's first 20 takings are accepted at once" (
-  rivals_ahead: Guest,
-  pranks: [(Guest, Prank); 12],
-) with Shared = new() {
-  var rivals = List.filled_by(4, _ => Prankster { id: newcomer() })
-  for number in 0..rivals_ahead { rivals[number].play(number, :sit) }
-  key = word_after(run_line(newcomer(), "join longestroom1 ann"), "rejoin longestroom1 ")
-
-  // Each rival uses up his own allowance, if he has a seat, before each prank.
-  for (number, prank) in pranks {
-    for _ in 0..20 {
-      id = newcomer()
-      if run_line(id, rivals[number].rejoin).contains(" is back.") { rivals[number].id = id }
-    }
-
-    rivals[number].play(number, prank)
-  }
-
-  for _ in 1..20 {
-    expect run_line(newcomer(), "rejoin longestroom1 {key}").starts_with("ann is back.\n")
-  }
-}
-
 // ## Against a model
 
 type Trio = Int where 0 <= it < 3
@@ -548,9 +392,8 @@ test "bots in two rooms keep time as a plain model does, as people come and go" 
 ) {
   var party = Party(), models = [BotModel {}; 2], tx = Tx.for_test()
   for guest in 0..4 {
-    room: Name = "room{guest / 2}"
-    reply = party.attempt(guest, :join(room, "p{guest}"))
-    party.rejoins[guest] = :rejoin(room, word_after(reply, "rejoin {room} "))
+    reply = party.attempt(guest, :join("room{guest / 2}", "p{guest}"))
+    party.rejoins[guest] = protocol.parse(rejoin_line(reply))
     lines = if guest % 2 == 0 { "bot b1 easy,bot b2 hard" } else { "start" }
     for line in lines.split(',') { _ = party.attempt(guest, protocol.parse(line)) }
   }
@@ -594,24 +437,6 @@ test "bots in two rooms keep time as a plain model does, as people come and go" 
         .contains("Round {game.turns / 4 + 1} of 6. {prompt}")
     }
   }
-}
-
-test "a bot's turn that panics holds up no other room, and is tried again" with Shared = new() {
-  sim.allow_panics(20)
-  (ann, bo) = (newcomer(), newcomer())
-  for id in [ann, bo] {
-    lines = "join room{Int(id)} me,bot rex hard,start,crank 1"
-    for line in lines.split(',') { _ = run_line(id, line) }
-  }
-
-  // With no outbox for ann, her bot's turn can't be delivered.
-  shared_state.change(Shared, (hall, _) => hall.visitors.remove(ann))
-  _ = tasks.within(3s, autoplay.play_bots)
-  expect run_line(bo, "").count("rex cranks") == 1
-
-  shared_state.change(Shared, (hall, _) => hall.visitors.put(ann, Visitor {}))
-  _ = tasks.within(3s, autoplay.play_bots)
-  expect run_line(ann, "").count("rex cranks") == 1
 }
 
 // ## Private wishes
@@ -701,4 +526,191 @@ test "my wishes stay private through every command, on each turn and after the g
   owner = each(0..3)
   expect compare_worlds(owner, steps) == steps.size
   expect transcript(owner, 1001, steps).any(heard => heard[0].contains("~ The End ~"))
+}
+
+// ## The shared hall
+
+// Runs a line as a connection would, and returns its sender's mail, or why it was refused.
+fn run_line(id: VisitorId, line: Str) -> Text {
+  shared_state.change(Shared, (hall, tx) => {
+    hall.run(edit tx, id, protocol.parse(line))
+    hall.take_mail(id).text
+  }) catch refusal {
+    refusal.reason
+  }
+}
+
+fn newcomer() -> VisitorId { shared_state.change(Shared, (hall, _) => hall.arrive()) }
+
+fn hang_up(id: VisitorId) {
+  shared_state.change(Shared, (hall, tx) => hall.depart(edit tx, id))
+}
+
+// ## Crowds
+
+test "no command's work grows with the crowd in other rooms" with Shared = new() {
+  is_crowded = each(false, true)
+  if is_crowded {
+    for i in 0..20_000 { _ = run_line(newcomer(), "join room{i} ann") }
+    for i in 0..1000 { _ = empty_game("empty{i}") }
+  }
+
+  // A test counts this in steps. There are too few for any of these commands to visit every room.
+  tasks.isolated(limits: tasks.Limits { cpu: :total(4ms) }, () => {
+    for i in 0..10 {
+      (ann, bo) = (newcomer(), newcomer())
+      rejoin = rejoin_line(run_line(ann, "join attic{i} ann"))
+      _ = run_line(bo, "join attic{i} bo")
+      tour = "help,rules,rooms,show,bot rex easy,dismiss rex,start,look,hint,preview 3,paint hill far 1,swap 1,crank 1,skip,leave"
+      for line in tour.split(',') { _ = run_line(ann, line) }
+      expect run_line(ann, rejoin).ends_with("It's bo's turn.\n")
+      for id in [ann, bo] { hang_up(id) }
+    }
+  })
+}
+
+// Starts a game whose players then go. Returns the line that gets ann's seat back.
+fn empty_game(room: Str, exit: Exit = :disconnected) -> Text {
+  (ann, bo) = (newcomer(), newcomer())
+  rejoin = rejoin_line(run_line(ann, "join {room} ann"))
+  for line in ["join {room} bo", "start"] { _ = run_line(bo, line) }
+  for id in [ann, bo] {
+    if exit is :typed_leave { _ = run_line(id, "leave") }
+    hang_up(id)
+  }
+
+  rejoin
+}
+
+test "the 1,001st empty game drops the one that has been empty longest" with Shared = new() {
+  rejoins = List.filled_by(1000, i => empty_game("room{i}"))
+
+  // A game goes to the back of the line if someone returns, and out of it while they stay.
+  (passer, stayer) = (newcomer(), newcomer())
+  expect run_line(passer, rejoins[0]).starts_with("ann is back.")
+  hang_up(passer)
+  expect run_line(stayer, rejoins[1]).starts_with("ann is back.")
+  _ = empty_game("thousandth")
+
+  // Rooms that aren't kept push nothing out.
+  _ = empty_game("left", :typed_leave)
+  loner = newcomer()
+  _ = run_line(loner, "join lobby ann")
+  hang_up(loner)
+
+  _ = empty_game("onemore")
+  for i, rejoin in rejoins {
+    expect run_line(newcomer(), rejoin)
+      .starts_with(if i == 2 { "! No seat" } else { "ann is back." })
+  }
+}
+
+// ## Floods
+
+type Prank = sit | leave | hang_up | bot | dismiss | ask(RoomCommand)
+
+// A rival of ann's. Every name is as long as it can be, so that the room's news is too.
+data Prankster { id: VisitorId, rejoin: Text = "" }
+
+fn Prankster.play(edit self, number: Guest, prank: Prank) {
+  match prank {
+    :sit => {
+      reply = run_line(@id, "join longestroom1 longestname{number}")
+      if reply.contains("mid-game: ") { @rejoin = rejoin_line(reply) }
+      _ = run_line(@id, @rejoin)
+    }
+    :leave => _ = run_line(@id, "leave")
+    :hang_up => {
+      hang_up(@id)
+      @id = newcomer()
+    }
+    :bot => _ = run_line(@id, "bot longestbot0{number} hard")
+    :dismiss => _ = run_line(@id, "dismiss longestbot0{number}")
+    :ask(command) => shared_state.change(
+      Shared,
+      (hall, tx) => hall.run(edit tx, @id, :in_room(command)),
+    ) catch _ {}
+  }
+}
+
+test "whatever four rivals keep doing, one who reads 2 KB a second keeps up with it" (
+  pranks: [(Guest, Prank); 12],
+) with Shared = new() {
+  set_time_limit(120s)
+  var rivals = List.filled_by(4, _ => Prankster { id: newcomer() })
+  ann = newcomer()
+  _ = run_line(ann, "join longestroom1 longestname9")
+
+  // Each prank is followed by its opposite, so that a flood can go on.
+  undoing = pranks.map(
+    ((number, prank)) => (
+      number,
+      match prank {
+        :sit => Prank.leave
+        :leave | :hang_up => :sit
+        :bot => :dismiss
+        :dismiss => :bot
+        :ask(_) => prank
+      },
+    )
+  )
+
+  var sizes = List<Int>(), unread = 0
+  for _ in 0..60 {
+    for _ in 0..5 {
+      for (number, prank) in pranks + undoing { rivals[number].play(number, prank) }
+    }
+
+    size = run_line(ann, "").size
+    sizes.push(size)
+    expect unread + size < max_outbox_size
+    unread = max(unread + size - 2000, 0)
+    _ = tasks.sleep(1s)
+  }
+
+  // Once the bursts are over, she gains on the flood, however long it lasts.
+  expect sizes[30..].sum() < 30 * 2000
+}
+
+test "wherever I sit, and whatever the others do, my seat's first 20 takings are accepted at once" (
+  rivals_ahead: Guest,
+  pranks: [(Guest, Prank); 12],
+) with Shared = new() {
+  var rivals = List.filled_by(4, _ => Prankster { id: newcomer() })
+  for number in 0..rivals_ahead { rivals[number].play(number, :sit) }
+  rejoin = rejoin_line(run_line(newcomer(), "join longestroom1 ann"))
+
+  // Each rival uses up his own allowance, if he has a seat, before each prank.
+  for (number, prank) in pranks {
+    for _ in 0..20 {
+      id = newcomer()
+      if run_line(id, rivals[number].rejoin).contains(" is back.") { rivals[number].id = id }
+    }
+
+    rivals[number].play(number, prank)
+  }
+
+  for _ in 1..20 {
+    expect run_line(newcomer(), rejoin).starts_with("ann is back.\n")
+  }
+}
+
+// ## Panics
+
+test "a bot's turn that panics holds up no other room, and is tried again" with Shared = new() {
+  sim.allow_panics(20)
+  (ann, bo) = (newcomer(), newcomer())
+  for id in [ann, bo] {
+    lines = "join room{Int(id)} me,bot rex hard,start,crank 1"
+    for line in lines.split(',') { _ = run_line(id, line) }
+  }
+
+  // With no outbox for ann, her bot's turn can't be delivered.
+  shared_state.change(Shared, (hall, _) => hall.visitors.remove(ann))
+  _ = tasks.within(3s, autoplay.play_bots)
+  expect run_line(bo, "").count("rex cranks") == 1
+
+  shared_state.change(Shared, (hall, _) => hall.visitors.put(ann, Visitor {}))
+  _ = tasks.within(3s, autoplay.play_bots)
+  expect run_line(ann, "").count("rex cranks") == 1
 }
