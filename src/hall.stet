@@ -189,17 +189,27 @@ fn Hall.check_unseated(self, id: VisitorId) {
 }
 
 fn Hall.rejoin(edit self, edit tx: Tx, id: VisitorId, room: Name, key: Str) -> List<Notice> {
-  if @rooms.get(room)?.reply_to_own_key(id, key) is some(text) { return [Notice { to: id, text }] }
-  @check_unseated(id)
   @drop_if_abandoned(room)
-  seat = @rooms.get(room)?.seat_with_key(key) else {
-    if @rooms.get(room)?.result_for(key) is some(text) { return [Notice { to: id, text }] }
-    return [Notice { to: id, text: "! No seat is being kept for that key.\n", cue: :hang_up }]
+  verdict = @rooms.get(room)?.check_key(id, key) else :wrong
+  if verdict is not :already_seated(_) { @check_unseated(id) }
+  match verdict {
+    :already_seated(text) | :result_only(text) => [Notice { to: id, text }]
+    :seat(index, displaced) => @take_seat(edit tx, id, room, index, displaced)
+    :wrong => [Notice { to: id, text: "! No seat is being kept for that key.\n", cue: :hang_up }]
   }
+}
 
+fn Hall.take_seat(
+  edit self,
+  edit tx: Tx,
+  id: VisitorId,
+  room: Name,
+  index: Size,
+  displaced: VisitorId?,
+) -> List<Notice> {
   // The player's old connection may be dead without the server having noticed yet.
   var notices = List<Notice>()
-  if @rooms.at(room).visitor_in(seat) is some(previous) {
+  if displaced is some(previous) {
     @visitors.at_to_edit(previous).room = none
     notices.push(Notice {
       to: previous,
@@ -210,7 +220,7 @@ fn Hall.rejoin(edit self, edit tx: Tx, id: VisitorId, room: Name, key: Str) -> L
 
   @visitors.at_to_edit(id).room = room
   @empty_games.remove(room)
-  notices.append(@rooms.at_to_edit(room).rejoin(id, seat, Clock.monotonic()))
+  notices.append(@rooms.at_to_edit(room).rejoin(id, index, Clock.monotonic()))
   @requeue_bot(edit tx, room)
   notices
 }

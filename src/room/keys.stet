@@ -1,37 +1,35 @@
 // Coming back with a key.
 part of room
 
-pub fn Room.seat_with_key(self, key: Str) -> Size? {
-  claim result == @seats.find_where(seat => seat.key() is some(own) and own == key)
+// All that a key can get. The first case that fits applies.
+pub type KeyVerdict =
+  | already_seated(reply: Text)  // It's for the seat that its sender is in.
+  | seat(index: Size, displaced: VisitorId?)  // Its seat is being kept, and `rejoin` takes it.
+  | result_only(reply: Text)  // It played in the last game, but its seat has been given up.
+  | wrong
 
-  @seats.find_where(seat => seat.holder is :person(own) and sha256.constant_time_eq(own, key))
+pub fn Room.check_key(self, visitor: VisitorId, key: Str) -> KeyVerdict {
+  spec kept = @seat_with_key(key)
+  spec has_result = @last_game is not none and @player_keys.any(own => own == key)
+  claim match result {
+    :already_seated(_) => kept is some(index) and @visitors()[index] == visitor
+    :seat(index, displaced) =>
+      kept == index and displaced == @visitors()[index] and displaced != visitor
+    :result_only(_) => kept is none and has_result
+    :wrong => kept is none and not has_result
+  }
+
+  if @seat_with_key(key) is some(index) {
+    if @seats[index].visitor != visitor { return :seat(index, @seats[index].visitor) }
+    return :already_seated("You're already in that seat.\n{@look(index)}")
+  }
+
+  ending = @ending_for(key) else return :wrong
+  :result_only("{ending}Type join {@name} NAME, and then show, to watch it.\n")
 }
 
-// What one of the last game's players is told once their seat has been given up.
-pub fn Room.result_for(self, key: Str) -> Text? {
-  claim (result is not none) == (@last_game is not none and @player_keys.any(own => own == key))
-
-  "{try @ending_for(key)}Type join {@name} NAME, and then show, to watch it.\n"
-}
-
-// How the last game ended, if this key played in it.
-fn Room.ending_for(self, key: Str) -> Text? {
-  game = try @last_game
-  if not @player_keys.any(own => sha256.constant_time_eq(own, key)) { return none }
-  "That game is over.\n{screen.outcome(game)}"
-}
-
-// What a visitor is told if the key is for the seat that they're in.
-pub fn Room.reply_to_own_key(self, visitor: VisitorId, key: Str) -> Text? {
-  claim (result is not none) == (@seat_with_key(key) is some(own) and @visitors()[own] == visitor)
-
-  seat = try @seat_with_key(key)
-  if @seats[seat].visitor != visitor { return none }
-  "You're already in that seat.\n{@look(seat)}"
-}
-
-pub fn Room.visitor_in(self, seat: Size) -> VisitorId? { @seats[seat].visitor }
-
+// Takes the seat that `check_key` found. The visitor is shown the table, or if their game has ended
+// meanwhile, who is there and who won.
 pub fn Room.rejoin(edit self, visitor: VisitorId, seat: Size, now: MonotonicTime) -> List<Notice> {
   require not @seats[seat].is_bot()
   claim if succeeds {
@@ -70,4 +68,17 @@ pub fn Room.rejoin(edit self, visitor: VisitorId, seat: Size, now: MonotonicTime
   }
 
   tell_each(@seats, _ => "{@seats[seat].name} is back.\n") + [Notice { to: visitor, text }]
+}
+
+pub fn Room.seat_with_key(self, key: Str) -> Size? {
+  claim result == @seats.find_where(seat => seat.key() is some(own) and own == key)
+
+  @seats.find_where(seat => seat.holder is :person(own) and sha256.constant_time_eq(own, key))
+}
+
+// How the last game ended, if this key played in it.
+fn Room.ending_for(self, key: Str) -> Text? {
+  game = try @last_game
+  if not @player_keys.any(own => sha256.constant_time_eq(own, key)) { return none }
+  "That game is over.\n{screen.outcome(game)}"
 }

@@ -188,6 +188,7 @@ pub fn rejoin_hides_wishes(
   )
 }
 
+// A key gets the same verdict in both rooms, even if that shows a rival the table.
 pub proof fn own_key_hides_wishes(
   one: Room,
   other: Room,
@@ -196,7 +197,7 @@ pub proof fn own_key_hides_wishes(
   key: Str,
 ) {
   require one.differs_only_in_wishes(other, owner), one.seats[owner].visitor != visitor
-  claim one.reply_to_own_key(visitor, key) == other.reply_to_own_key(visitor, key)
+  claim one.check_key(visitor, key) == other.check_key(visitor, key)
 
   if one.seat_with_key(key) is some(seat) and seat != owner {
     look_hides_wishes(one, other, owner, seat)
