@@ -100,7 +100,7 @@ The proofs are about commands that finish, and only the game's crank is proved n
 | bot | Choosing a turn, for a bot or a hint |
 | picture, screen, show, guide | What players see |
 | protocol, play, news | Reading a command, making a move, and wording what happened |
-| seat, room | One room's state and commands |
+| seat, pacing, room | A seat, how fast it can change hands, and one room's state and commands |
 | room/seating, keys, turns, audience, bots | Joining and leaving, coming back, play, the show and bots |
 | hall, outbox | All the rooms, and who is told what |
 | main, talk, autoplay | The listener, each connection's loop, and the task that plays the bots |

@@ -4,18 +4,18 @@ part room/seating, room/keys, room/turns, room/audience, room/bots
 part room/specs, room/privacy, proofs/privacy
 
 import codec
-import rate_limit { Bucket, BucketLimit }
 import sha256
 import ./bot { Level, Turn }
 import ./deal
 import ./game { Game, max_players, min_players }
 import ./news { announce, away_notice, is_for, prompt_and_reminder, table_and_prompt, tell_each }
 import ./outbox { Notice, VisitorId }
+import ./pacing { Allowances }
 import ./play { Play, explain_move, make_move }
 import ./protocol { Move, Name, Refusal, RoomCommand }
 import ./screen
 import ./scroll { Notches }
-import ./seat { Exit, Seat }
+import ./seat { Exit, Holder, Seat }
 import ./show { Frame }
 
 pub type Room {
@@ -28,7 +28,7 @@ pub type Room {
   last_game: Game? = none,  // Kept for its show, until the next game starts.
   // The keys of the latest game's players, which outlast their seats.
   player_keys: List<Text> = [],
-  allowances: [Bucket?; max_players] = [none; max_players],  // Each chair's share of `seat_pace`.
+  allowances: Allowances = Allowances(),
 }
   claim if @game is some(game) {
     @seats.size == game.players.size
@@ -54,9 +54,7 @@ pub type Room {
     @turn_began == old @turn_began
   }
   claim every method except [leave] { @last_departure == old @last_departure }
-  claim every method except [run, join, add_seat, rejoin, spend_allowance] {
-    @allowances == old @allowances
-  }
+  claim every method except [run, join, add_seat, rejoin] { @allowances == old @allowances }
   // Nothing takes the show from a player who is still watching it.
   claim every method {
     if (old self).has_audience() and old @game is none { identical(@last_game, old @last_game) }
@@ -87,7 +85,7 @@ pub fn Room.run(
 
   seat = @seat_of(visitor)
   match command {
-    :add_bot(name, level) => @add_seat(Seat { name, holder: :bot(level), visitor: none }, now)
+    :add_bot(name, level) => @add_seat(name, :bot(level), none, now)
     :dismiss(name) => @dismiss(name)
     :start => @start(seat, now)
     :look => [Notice { to: visitor, text: @look(seat) }]

@@ -1,6 +1,7 @@
 // One place at a room's table, and who holds it.
 import ./bot { Level }
 import ./outbox { VisitorId }
+import ./pacing { AllowanceId }
 import ./protocol { Name }
 
 // How a player goes. `quit` and a dropped line look the same from here.
@@ -15,8 +16,7 @@ pub data Seat {
   name: Name,
   holder: Holder,
   visitor: VisitorId?,
-  // Which of the room's allowances is this seat's. It stays the same as earlier seats are given up.
-  chair: Size = 0,
+  allowance: AllowanceId,  // What it spends each time that it's taken.
   last_exit: Exit? = none,
   // The show that ended their game is still playing. A replay doesn't count.
   is_watching: Bool = false,

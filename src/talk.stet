@@ -13,7 +13,7 @@ const max_line_size = 256
 const max_silence = 30m
 const greeting = "Welcome to The Cranked Landscape.\nType join ROOM NAME to sit down, rules to learn the game, or help.\n"
 
-// Far faster than anyone types. What a rival has to read is limited by the room's `seat_pace`.
+// Far faster than anyone types. What a rival has to read is limited by pacing.stet.
 const pace = rate_limit.BucketLimit { n: 20, per: 1s, burst: 100 }
 
 pub const options: listener.Options = listener.Options {

@@ -58,7 +58,7 @@ pub fn Room.rejoin(edit self, visitor: VisitorId, seat: Size, now: MonotonicTime
       old @turn_began
     }
 
-  @spend_allowance(@seats[seat].chair, now)
+  @allowances.spend(@seats[seat].allowance, now)
   if @is_empty() { @turn_began = now }
   @seats[seat].visitor = visitor
   @seats[seat].is_watching = false  // The show was playing on their old connection.

@@ -4,11 +4,6 @@ part of room
 // How long an empty game waits for one of its players.
 const keep_time = 30m
 
-// Everyone hears of each coming and going, and a new connection starts at a fresh pace. So seats
-// are paced too. A join and its leave come to about 300 bytes at most, so four rivals' bursts fill
-// under half of an outbox, and after that a player who reads 2 KB a second gains on them.
-const seat_pace = BucketLimit { n: 1, per: 1s, burst: 20 }
-
 // Bots aren't company.
 pub fn Room.is_empty(self) -> Bool { @seats.all(seat => seat.visitor is none) }
 
@@ -47,32 +42,28 @@ pub fn Room.join(edit self, visitor: VisitorId, name: Name, now: MonotonicTime) 
 
   key = codec.hex(Random.bytes(16))
   [Notice { to: visitor, text: "To come back mid-game: rejoin {@name} {key}\n" }]
-    + @add_seat(Seat { name, holder: :person(key), visitor }, now)
+    + @add_seat(name, :person(key), visitor, now)
 }
 
-fn Room.add_seat(edit self, seat: Seat, now: MonotonicTime) -> List<Notice> {
-  require not seat.is_bot() or (seat.visitor is none and not seat.is_watching)
+fn Room.add_seat(
+  edit self,
+  name: Name,
+  holder: Holder,
+  visitor: VisitorId?,
+  now: MonotonicTime,
+) -> List<Notice> {
+  require holder is :person(_) or visitor is none
 
   if not @has_free_seat() { fail Refusal { reason: "That room has no free seat." } }
-  if @seats.any(other => other.name == seat.name) {
+  if @seats.any(seat => seat.name == name) {
     fail Refusal { reason: "Someone in that room has that name." }
   }
 
-  var chair = 0
-  while @seats.any(other => other.chair == chair) { chair += 1 }
-  @spend_allowance(chair, now)
-  @seats.push(Seat { ..seat, chair })
+  allowance = pacing.first_free(id => @seats.any(seat => seat.allowance == id))
+  @allowances.spend(allowance, now)
+  @seats.push(Seat { name, holder, visitor, allowance })
   hint = if @seats.size >= min_players { "Type start when everyone is here.\n" } else { "" }
-  tell_each(@seats, _ => "{seat.name} joins. {@roll_call()}{hint}")
-}
-
-fn Room.spend_allowance(edit self, chair: Size, now: MonotonicTime) {
-  var allowance = @allowances[chair] else Bucket.full(seat_pace, now)
-  if allowance.try_take(seat_pace, now) is :wait(_) {
-    fail Refusal { reason: "That seat is changing hands too fast. Try again in a moment." }
-  }
-
-  @allowances[chair] = allowance
+  tell_each(@seats, _ => "{name} joins. {@roll_call()}{hint}")
 }
 
 pub fn Room.leave(edit self, visitor: VisitorId, exit: Exit, now: MonotonicTime) -> List<Notice> {

@@ -61,7 +61,8 @@ spec fn Room.has_seated_bot(self, before: Room, name: Name, level: Level) -> Boo
   before.game is none
     and @seats.last() is some(added)
     and @seats
-      == before.seats + [Seat { name, holder: :bot(level), visitor: none, chair: added.chair }]
+      == before.seats
+        + [Seat { name, holder: :bot(level), visitor: none, allowance: added.allowance }]
 }
 
 // Only a bot is dismissed, and never during a game.
