@@ -124,8 +124,8 @@ pub fn Hall.run(edit self, edit tx: Tx, id: VisitorId, command: Command) fails R
   claim before Room.rejoin(_, _, _, now) { last Clock.monotonic() returned time and now == time }
 
   // A seat changes hands only for its key.
-  claim before Room.rejoin(room, sender, seat, _) {
-    sender == id and command is :rejoin(_, key) and room.seat_with_key(key) == seat
+  claim before Room.rejoin(room, sender, index, _) {
+    sender == id and command is :rejoin(_, key) and room.index_for_key(key) == index
   }
 
   notices: List<Notice> = match command {

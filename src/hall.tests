@@ -177,7 +177,7 @@ fn check_keys(during: [(Guest, Step)], after: [(Guest, Step)]) {
     _ = tasks.sleep(1s)  // So that `seat_pace` never refuses a probe.
     if party.rejoins[guest] is :rejoin("attic", key) { owners[key] = guest }
     room = party.hall.rooms.get("attic")
-    seated = owners.keys().filter(key => room?.seat_with_key(key) is not none)
+    seated = owners.keys().filter(key => room?.index_for_key(key) is not none)
     if room is none { played.clear() }
 
     for reader in 0..4 { _ = party.read_mail(reader) }

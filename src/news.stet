@@ -10,8 +10,8 @@ import ./show
 // Words a notice for each player who is here.
 pub fn tell_each(seats: [Seat], text_for: fn(Size) -> Text) -> List<Notice> {
   claim result.size == taken(seats).size
-  claim every at, seat in taken(seats) {
-    is_for(result[at], seats[seat]) and result[at].text == text_for(seat)
+  claim every at, reader in taken(seats) {
+    is_for(result[at], seats[reader]) and result[at].text == text_for(reader)
   }
 
   var notices = List<Notice>()

@@ -6,12 +6,12 @@ import ./scroll { PaintRefusal }
 // A move for the `mover` seat. `skipper` is the seat that made it for them, if any.
 pub data Play { mover: Size, move: Move, skipper: Size? = none }
 
-pub fn make_move(edit game: Game, seat: Size, move: Move) fails Refusal {
+pub fn make_move(edit game: Game, mover: Size, move: Move) fails Refusal {
   {
     match move {
-      :paint(scenery, layer, ahead) => game.paint(seat, scenery, layer, ahead)
-      :swap(slot) => game.swap_wish(seat, slot)
-      :crank(notches) => game.crank(seat, notches)
+      :paint(scenery, layer, ahead) => game.paint(mover, scenery, layer, ahead)
+      :swap(slot) => game.swap_wish(mover, slot)
+      :crank(notches) => game.crank(mover, notches)
     }
   } catch refusal {
     reason = match refusal {

@@ -20,7 +20,8 @@ import ./show { Frame }
 
 pub type Room {
   name: Name,
-  seats: List<Seat> = [],  // During a game, these are in the same order as its players.
+  // In turn order. During a game, an index here is the number that Game knows that player by.
+  seats: List<Seat> = [],
   game: Game? = none,
   // When the latest turn began, even if its game has since ended.
   pub readonly turn_began: MonotonicTime = MonotonicTime.distant_past(),
@@ -83,16 +84,16 @@ pub fn Room.run(
   claim @has_respected_turn(old self, visitor, command, now)
   claim if command is :skip { succeeds == (old self).is_held_up(visitor, now) }
 
-  seat = @seat_of(visitor)
+  own = @index_of(visitor)
   match command {
     :add_bot(name, level) => @add_seat(name, :bot(level), none, now)
     :dismiss(name) => @dismiss(name)
-    :start => @start(seat, now)
-    :look => [Notice { to: visitor, text: @look(seat) }]
-    :hint => [Notice { to: visitor, text: @hint(seat) }]
-    :preview(notches) => [Notice { to: visitor, text: @preview(seat, notches) }]
-    :skip => @skip(seat, now)
+    :start => @start(own, now)
+    :look => [Notice { to: visitor, text: @look(own) }]
+    :hint => [Notice { to: visitor, text: @hint(own) }]
+    :preview(notches) => [Notice { to: visitor, text: @preview(own, notches) }]
+    :skip => @skip(own, now)
     :show => [@replay(visitor)]
-    :move(move) => @play(Play { mover: seat, move }, now)
+    :move(move) => @play(Play { mover: own, move }, now)
   }
 }

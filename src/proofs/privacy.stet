@@ -36,12 +36,12 @@ proof fn command_hides_wishes(
   }
 }
 
-proof fn look_hides_wishes(one: Room, other: Room, owner: Size, seat: Size) {
-  require one.differs_only_in_wishes(other, owner), seat != owner, seat < one.seats.size
-  claim one.look(seat) == other.look(seat)
+proof fn look_hides_wishes(one: Room, other: Room, owner: Size, reader: Size) {
+  require one.differs_only_in_wishes(other, owner), reader != owner, reader < one.seats.size
+  claim one.look(reader) == other.look(reader)
 
   if one.game is some(game) and other.game is some(twin) {
-    screen.table_hides_wishes(game, twin, owner, seat)
+    screen.table_hides_wishes(game, twin, owner, reader)
   }
 }
 
@@ -93,8 +93,8 @@ proof fn play_hides_wishes(one: Game, other: Game, owner: Size, play: Play) {
   }
 
   if after_play(one, play) is some(game) and after_play(other, play) is some(twin) {
-    prove every seat in 0..game.players.size {
-      if seat != owner { game.players[seat] == twin.players[seat] }
+    prove every index in 0..game.players.size {
+      if index != owner { game.players[index] == twin.players[index] }
     }
   }
 }

@@ -20,5 +20,5 @@ pub fn Room.stop_watching(edit self, visitor: VisitorId) {
   claim (old self).visitors().find(visitor) is some(own)
     and @seats == (old @seats).with_item_at(own, Seat { ..(old @seats)[own], is_watching: false })
 
-  @seats[@seat_of(visitor)].is_watching = false
+  @seats[@index_of(visitor)].is_watching = false
 }

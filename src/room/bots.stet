@@ -82,13 +82,13 @@ fn moves_of(turn: Turn) -> List<Move> {
     + [Move.crank(turn.notches)]
 }
 
-fn Room.hint(self, seat: Size) -> Text {
-  if not are_rivals_bots(@seats, seat) {
+fn Room.hint(self, own: Size) -> Text {
+  if not are_rivals_bots(@seats, own) {
     fail Refusal { reason: "Hints are only for games against bots." }
   }
 
   game = @game else fail no_game
-  if seat != game.seat_on_turn() { fail Refusal { reason: explain_move(:not_your_turn) } }
+  if own != game.seat_on_turn() { fail Refusal { reason: explain_move(:not_your_turn) } }
   screen.hint(bot.choose_turn(game, :hard))
 }
 

@@ -9,7 +9,7 @@ pub type KeyVerdict =
   | wrong
 
 pub fn Room.check_key(self, visitor: VisitorId, key: Str) -> KeyVerdict {
-  spec kept = @seat_with_key(key)
+  spec kept = @index_for_key(key)
   spec has_result = @last_game is not none and @player_keys.any(own => own == key)
   claim match result {
     :already_seated(_) => kept is some(index) and @visitors()[index] == visitor
@@ -19,7 +19,7 @@ pub fn Room.check_key(self, visitor: VisitorId, key: Str) -> KeyVerdict {
     :wrong => kept is none and not has_result
   }
 
-  if @seat_with_key(key) is some(index) {
+  if @index_for_key(key) is some(index) {
     if @seats[index].visitor != visitor { return :seat(index, @seats[index].visitor) }
     return :already_seated("You're already in that seat.\n{@look(index)}")
   }
@@ -30,20 +30,20 @@ pub fn Room.check_key(self, visitor: VisitorId, key: Str) -> KeyVerdict {
 
 // Takes the seat that `check_key` found. The visitor is shown the table, or if their game has ended
 // meanwhile, who is there and who won.
-pub fn Room.rejoin(edit self, visitor: VisitorId, seat: Size, now: MonotonicTime) -> List<Notice> {
-  require not @seats[seat].is_bot()
+pub fn Room.rejoin(edit self, visitor: VisitorId, own: Size, now: MonotonicTime) -> List<Notice> {
+  require not @seats[own].is_bot()
   claim if succeeds {
-    @visitors() == (old self).visitors().with_item_at(seat, visitor)
+    @visitors() == (old self).visitors().with_item_at(own, visitor)
   }
 
-  claim every index, other in old @seats { index == seat or @seats[index] == other }
+  claim every index, other in old @seats { index == own or @seats[index] == other }
   claim every index, other in old @seats { @seats[index].holder == other.holder }
   claim if fails { identical(self, old self) }
 
   // While the room has my game's show, coming back tells me who won.
   claim if succeeds
       and @last_game is some(game)
-      and @seats[seat].key() is some(key)
+      and @seats[own].key() is some(key)
       and @player_keys.has(key) {
     result.last() is some(notice)
       and notice.to == visitor
@@ -58,19 +58,19 @@ pub fn Room.rejoin(edit self, visitor: VisitorId, seat: Size, now: MonotonicTime
       old @turn_began
     }
 
-  @allowances.spend(@seats[seat].allowance, now)
+  @allowances.spend(@seats[own].allowance, now)
   if @is_empty() { @turn_began = now }
-  @seats[seat].visitor = visitor
-  @seats[seat].is_watching = false  // The show was playing on their old connection.
-  var text = @look(seat)
-  if @seats[seat].key() is some(key) and @ending_for(key) is some(ending) {
+  @seats[own].visitor = visitor
+  @seats[own].is_watching = false  // The show was playing on their old connection.
+  var text = @look(own)
+  if @seats[own].key() is some(key) and @ending_for(key) is some(ending) {
     text.add("{ending}Type show to watch it, or start for a new game.\n")
   }
 
-  tell_each(@seats, _ => "{@seats[seat].name} is back.\n") + [Notice { to: visitor, text }]
+  tell_each(@seats, _ => "{@seats[own].name} is back.\n") + [Notice { to: visitor, text }]
 }
 
-pub fn Room.seat_with_key(self, key: Str) -> Size? {
+pub fn Room.index_for_key(self, key: Str) -> Size? {
   claim result == @seats.find_where(seat => seat.key() is some(own) and own == key)
 
   @seats.find_where(seat => seat.holder is :person(own) and sha256.constant_time_eq(own, key))

@@ -105,11 +105,11 @@ pub fn reply_hides_wishes(
         notices,
         twins,
       )
-    } else if one.visitors().find(visitor) is some(seat) and seat != owner {
-      look_hides_wishes(one, other, owner, seat)
+    } else if one.visitors().find(visitor) is some(reader) and reader != owner {
+      look_hides_wishes(one, other, owner, reader)
       choice_hides_wishes(one, other, owner, :hard)
       if command is :preview(notches) and one.game is some(game) and other.game is some(twin) {
-        screen.preview_hides_wishes(game, twin, owner, seat, notches)
+        screen.preview_hides_wishes(game, twin, owner, reader, notches)
       }
     }
   }
@@ -158,8 +158,8 @@ fn Room.bots_moves(self) -> List<Move> {
   moves_of(bot.choose_turn(game, level))
 }
 
-fn attempt_rejoin(edit room: Room, visitor: VisitorId, seat: Size, now: MonotonicTime) -> Outcome {
-  :told(room.rejoin(visitor, seat, now) catch refusal { return :refused(refusal) })
+fn attempt_rejoin(edit room: Room, visitor: VisitorId, index: Size, now: MonotonicTime) -> Outcome {
+  :told(room.rejoin(visitor, index, now) catch refusal { return :refused(refusal) })
 }
 
 // Whoever rejoins in the owner's seat has the owner's key, so they may see that hand.
@@ -168,18 +168,18 @@ pub fn rejoin_hides_wishes(
   edit other: Room,
   owner: Size,
   visitor: VisitorId,
-  seat: Size,
+  index: Size,
   now: MonotonicTime,
 ) -> ProofOnly<Bool> fails nothing {
   proved require one.differs_only_in_wishes(other, owner)
   claim result
 
-  first = attempt_rejoin(edit one, visitor, seat, now)
-  second = attempt_rejoin(edit other, visitor, seat, now)
+  first = attempt_rejoin(edit one, visitor, index, now)
+  second = attempt_rejoin(edit other, visitor, index, now)
   :told(notices) = first else return proof_only(first == second)
   :told(twins) = second else return proof_only(false)
   proof {
-    if seat != owner { look_hides_wishes(one, other, owner, seat) }
+    if index != owner { look_hides_wishes(one, other, owner, index) }
   }
 
   proof_only(
@@ -199,8 +199,8 @@ pub proof fn own_key_hides_wishes(
   require one.differs_only_in_wishes(other, owner), one.seats[owner].visitor != visitor
   claim one.check_key(visitor, key) == other.check_key(visitor, key)
 
-  if one.seat_with_key(key) is some(seat) and seat != owner {
-    look_hides_wishes(one, other, owner, seat)
+  if one.index_for_key(key) is some(index) and index != owner {
+    look_hides_wishes(one, other, owner, index)
   }
 }
 

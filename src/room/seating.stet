@@ -86,28 +86,28 @@ pub fn Room.leave(edit self, visitor: VisitorId, exit: Exit, now: MonotonicTime)
   claim @last_departure == now
 
   @last_departure = now
-  seat = @seat_of(visitor)
-  if @game is none { return @remove_seat(seat) }
+  index = @index_of(visitor)
+  if @game is none { return @remove_seat(index) }
 
-  @seats[seat].visitor = none
-  @seats[seat].last_exit = exit
-  tell_each(@seats, _ => away_notice(@seats[seat].name))
+  @seats[index].visitor = none
+  @seats[index].last_exit = exit
+  tell_each(@seats, _ => away_notice(@seats[index].name))
 }
 
 fn Room.dismiss(edit self, name: Name) -> List<Notice> {
   if @game is not none { fail game_in_play }
-  seat = @seats.find_where(seat => seat.is_bot() and seat.name == name)
+  index = @seats.find_where(seat => seat.is_bot() and seat.name == name)
     else fail Refusal { reason: "No bot here has that name." }
-  @remove_seat(seat)
+  @remove_seat(index)
 }
 
-fn Room.remove_seat(edit self, seat: Size) -> List<Notice> {
+fn Room.remove_seat(edit self, index: Size) -> List<Notice> {
   require @game is none
 
-  name = @seats.remove(seat).name
+  name = @seats.remove(index).name
   tell_each(@seats, _ => "{name} leaves. {@roll_call()}")
 }
 
-fn Room.seat_of(self, visitor: VisitorId) -> Size {
+fn Room.index_of(self, visitor: VisitorId) -> Size {
   @seats.find_where(seat => seat.visitor == visitor) else panic("a visitor's room has their seat")
 }

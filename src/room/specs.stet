@@ -217,15 +217,16 @@ spec fn Room.has_reached(self, after: Game, seats: [Seat]) -> Bool {
 }
 
 // Whoever's turn it is, my preview has the view and the points that I'd get from their crank.
-pub proof fn preview_matches_crank(game: Game, seat: Size, notches: Notches) {
-  require not game.is_over(), seat < game.players.size
+pub proof fn preview_matches_crank(game: Game, reader: Size, notches: Notches) {
+  require not game.is_over(), reader < game.players.size
 
   spec crank = Play { mover: game.seat_on_turn(), move: :crank(notches) }
-  claim if game.preview(seat, notches) returns preview and after_play(game, crank) returns cranked {
+  claim if game.preview(reader, notches) returns preview
+      and after_play(game, crank) returns cranked {
     cranked is some(after)
       and preview.position == after.scroll.position
       and preview.view == after.scroll.view()
-      and preview.standings[seat] == after.players[seat].standing()
+      and preview.standings[reader] == after.players[reader].standing()
   }
 }
 

@@ -20,17 +20,17 @@ fn Room.start(edit self, starter: Size, now: MonotonicTime) -> List<Notice> {
   @turn_began = now
   @last_game = none
   @player_keys = @seats.filter_map(seat => seat.key())
-  tell_each(@seats, seat => "{@seats[starter].name} starts the game.\n{@look(seat)}")
+  tell_each(@seats, reader => "{@seats[starter].name} starts the game.\n{@look(reader)}")
 }
 
-fn Room.look(self, seat: Size) -> Text {
+fn Room.look(self, reader: Size) -> Text {
   game = @game else return @roll_call()
-  table_and_prompt(@seats, game, seat)
+  table_and_prompt(@seats, game, reader)
 }
 
-fn Room.preview(self, seat: Size, notches: Notches) -> Text {
+fn Room.preview(self, reader: Size, notches: Notches) -> Text {
   game = @game else fail no_game
-  screen.preview(game, seat, notches) + prompt_and_reminder(@seats, game, seat)
+  screen.preview(game, reader, notches) + prompt_and_reminder(@seats, game, reader)
 }
 
 fn Room.play(edit self, play: Play, now: MonotonicTime) -> List<Notice> {
@@ -60,11 +60,11 @@ fn end_game(edit game: Game?, edit last_game: Game?, edit seats: List<Seat>) {
 
 fn Room.skip(edit self, skipper: Size, now: MonotonicTime) -> List<Notice> {
   game = @game else fail no_game
-  seat = game.seat_on_turn()
-  Seat { name, visitor, .. } = @seats[seat]
-  if not @seats[seat].is_away() {
+  mover = game.seat_on_turn()
+  Seat { name, visitor, .. } = @seats[mover]
+  if not @seats[mover].is_away() {
     still_here = "It's {name}'s turn, and they're still here."
-    if @seats[seat].is_bot() or visitor == @seats[skipper].visitor {
+    if @seats[mover].is_bot() or visitor == @seats[skipper].visitor {
       fail Refusal { reason: still_here }
     }
 
@@ -75,5 +75,5 @@ fn Room.skip(edit self, skipper: Size, now: MonotonicTime) -> List<Notice> {
     }
   }
 
-  @play(Play { mover: seat, move: :crank(1), skipper }, now)
+  @play(Play { mover, move: :crank(1), skipper }, now)
 }
