@@ -159,6 +159,20 @@ test "an empty line, start, show, leave or quit stops my show or replay, once it
   })
 }
 
+test "an empty line that's waiting on my pace doesn't stop a show that begins meanwhile" {
+  with_server(() => {
+    rejoins = start_game().rejoins
+    crank_turns(19)
+    (ann, bo) = (dial(), dial())
+    _ = send_until(bo, rejoins["bo"], Clock.monotonic() + 10ms)
+
+    // Her 101st line has to wait 50 ms, and the last crank comes in that time.
+    _ = send_until(ann, rejoins["ann"] + "\n".repeat(100), Clock.monotonic() + 20ms)
+    _ = send_until(bo, "crank 1\n", Clock.monotonic() + 10ms)
+    expect send_until(ann, "", Clock.monotonic() + 1m).count("Scene ") == 21
+  })
+}
+
 test "half a line, and then 50 lines a second, leave my show whole and on time" {
   with_server(() => {
     rejoin = start_game().rejoins["ann"]
