@@ -102,7 +102,8 @@ The proofs are about commands that finish, and only the game's crank is proved n
 | protocol, play, news | Reading a command, making a move, and wording what happened |
 | seat, pacing, room | A seat, how fast it can change hands, and one room's state and commands |
 | room/seating, keys, turns, audience, bots | Joining and leaving, coming back, play, the show and bots |
-| hall, outbox | All the rooms, and who is told what |
+| directory | All the rooms, and the queues of open rooms, empty games and bots that are due |
+| hall, outbox | The visitors, where each command goes, and who is told what |
 | main, talk, autoplay | The listener, each connection's loop, and the task that plays the bots |
 | room/specs, room/privacy, proofs/ | The terms of the room's claims, the proof that wishes stay private, and lemmas |
 | simulated/ | Tests that run the whole server on a simulated network, with a file for each topic |

@@ -2,7 +2,8 @@
 // connection that's slow or busy.
 import shared_state
 import tasks
-import ./hall { Shared, bot_queued }
+import ./directory { bot_queued }
+import ./hall { Shared }
 
 const pause_after_panic = 100ms
 

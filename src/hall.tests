@@ -83,7 +83,8 @@ fn Party.take_step(edit self, guest: Guest, step: Step) {
         @heard[guest].add(@hall.show_frame(@ids[guest], index)?.text else break)
       }
 
-      @hall.stop_watching(@ids[guest])
+      var tx = Tx.for_test()
+      @hall.stop_watching(edit tx, @ids[guest])
     }
     :ask(command) => _ = @attempt(guest, :in_room(command))
   }
@@ -97,16 +98,17 @@ test "whatever visitors do, only empty games are left once they've all gone" (
   for (guest, step) in opening + steps { party.take_step(guest, step) }
 
   for id in party.ids { party.hall.depart(edit tx, id) }
-  expect party.hall.visitors.is_empty() and party.hall.open_rooms.is_empty()
-  expect party.hall.bot_turns.is_empty()
-  expect party.hall.rooms.keys().sorted() == party.hall.empty_games.keys().sorted()
+  expect party.hall.visitors.is_empty() and party.hall.directory.open_rooms.is_empty()
+  expect party.hall.directory.bot_turns.is_empty()
+  expect party.hall.directory.rooms.keys().sorted()
+    == party.hall.directory.empty_games.keys().sorted()
 
   _ = tasks.sleep(30m)
   for room in ["attic", "barn"] {
     party.hall.run(edit tx, party.hall.arrive(), :rejoin(room, "0"))
   }
 
-  expect party.hall.rooms.is_empty() and party.hall.empty_games.is_empty()
+  expect party.hall.directory.rooms.is_empty() and party.hall.directory.empty_games.is_empty()
 }
 
 test "the list always has just the rooms with a free seat" (
@@ -127,13 +129,35 @@ test "the list always has just the rooms with a free seat" (
 
   for (guest, step) in opening + steps {
     party.take_step(guest, step)
-    rooms = party.hall.rooms
+    rooms = party.hall.directory.rooms
     open = rooms.keys_where((_, room) => room.has_free_seat()).sorted()
     if open.is_empty() {
-      expect party.hall.list_rooms().starts_with("No room has a free seat.")
+      expect party.hall.directory.list_open().starts_with("No room has a free seat.")
     } else {
-      expect party.hall.list_rooms() == open.map(name => rooms.at(name).roll_call()).join("")
+      expect party.hall.directory.list_open()
+        == open.map(name => rooms.at(name).roll_call()).join("")
     }
+  }
+}
+
+test "after every step, each queue has just the rooms that belong in it" (
+  steps: List<(Guest, Step)>,
+) {
+  var party = Party()
+  opening: List<(Guest, Step)> = [
+    (0, :join(true)),
+    (0, :ask(:add_bot("rex", :easy))),
+    (1, :join(true)),
+    (0, :ask(:start)),
+    (0, :ask(:move(:crank(1)))),
+  ]
+  for (guest, step) in opening + steps {
+    party.take_step(guest, step)
+    Directory { rooms, open_rooms, empty_games, bot_turns } = party.hall.directory
+    expect Set.of(open_rooms.keys()) == Set.of(rooms.keys_where((_, room) => room.has_free_seat()))
+    expect Set.of(empty_games.keys()) == Set.of(rooms.keys_where((_, room) => room.is_empty()))
+    expect Set.of(bot_turns.keys())
+      == Set.of(rooms.keys_where((_, room) => room.bot_due() is not none))
   }
 }
 
@@ -176,7 +200,7 @@ fn check_keys(during: [(Guest, Step)], after: [(Guest, Step)]) {
     party.take_step(guest, step)
     _ = tasks.sleep(1s)  // So that `seat_pace` never refuses a probe.
     if party.rejoins[guest] is :rejoin("attic", key) { owners[key] = guest }
-    room = party.hall.rooms.get("attic")
+    room = party.hall.directory.rooms.get("attic")
     seated = owners.keys().filter(key => room?.index_for_key(key) is not none)
     if room is none { played.clear() }
 

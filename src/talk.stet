@@ -124,7 +124,7 @@ fn Session.send_frame(edit self, edit connection: listener.Connection, index: Si
 // The room has to know too, since it starts no game while one of its players is watching.
 fn Session.end_show(edit self) {
   @playhead = none
-  shared_state.change(Shared, (hall, _) => hall.stop_watching(@id))
+  shared_state.change(Shared, (hall, tx) => hall.stop_watching(edit tx, @id))
 }
 
 // ## Lines
