@@ -5,9 +5,9 @@ Every game waits while the server works, so that has to cost about what any othe
 """
 import os
 import resource
-import socket
-import subprocess
 from pathlib import Path
+
+from harness import Client, running_server
 
 CROWD = 5000
 
@@ -18,44 +18,29 @@ def cpu_seconds(server):
     return (user + system) / os.sysconf("SC_CLK_TCK")
 
 
-def read_until(client, ending):
-    text = b""
-    while not text.endswith(ending.encode()):
-        more = client.recv(4096)
-        assert more, text
-        text += more
-
-
-def sit_down(room):
-    client = socket.create_connection(("127.0.0.1", int(os.environ["PORT"])), timeout=60)
-    client.sendall(f"join {room} ann\n".encode())
-    read_until(client, f"In {room}: ann.\n")
+def sit_alone(room):
+    client = Client().sit_down(room, "ann")
+    assert client.welcome.endswith(f"In {room}: ann.\n"), client.welcome
     return client
 
 
-def cost_of(server, clients, command, ending):
+def cost_of(server, clients, command, last_line):
     before = cpu_seconds(server)
     for client in clients:
-        client.sendall(f"{command}\n".encode())
+        client.send(command)
     for client in clients:
-        read_until(client, ending)
+        client.read_until(last_line)
     return cpu_seconds(server) - before
 
 
 def main():
     _, most_files = resource.getrlimit(resource.RLIMIT_NOFILE)
     resource.setrlimit(resource.RLIMIT_NOFILE, (most_files, most_files))
-    command = [os.environ["PROGRAM"], "--listen", f"127.0.0.1:{os.environ['PORT']}"]
-    with subprocess.Popen(command, stdout=subprocess.PIPE) as server:
-        try:
-            assert server.stdout.readline().startswith(b"listening")
-            clients = [sit_down(f"room{number}") for number in range(CROWD)]
-            usual = cost_of(server, clients, "help", "hang up\n")
-            listing = cost_of(server, clients, "rooms", f"And {CROWD - 20} more.\n")
-            assert listing < 5 * max(usual, 0.05), f"rooms took {listing:.2f} s, help {usual:.2f} s"
-        finally:
-            server.terminate()
-    assert server.returncode == 0
+    with running_server() as server:
+        clients = [sit_alone(f"room{number}") for number in range(CROWD)]
+        usual = cost_of(server, clients, "help", "quit +hang up$")
+        listing = cost_of(server, clients, "rooms", rf"And {CROWD - 20} more\.$")
+        assert listing < 5 * max(usual, 0.05), f"rooms took {listing:.2f} s, help {usual:.2f} s"
 
 
 if __name__ == "__main__":

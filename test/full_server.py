@@ -3,39 +3,29 @@
 
 A newcomer has to get the place of one of those, and never that of a player who is waiting quietly.
 """
-import os
 import resource
-import socket
-import subprocess
 import time
+
+from harness import Client, running_server
 
 MAX_FILES = 64
 
 
-def connect(text):
-    client = socket.create_connection(("127.0.0.1", int(os.environ["PORT"])), timeout=30)
-    client.sendall(text.encode())
+def loiter(half_line):
+    client = Client(timeout=30)
+    client.send(half_line, end="")
     return client
 
 
-def expect(client, text):
-    heard = ""
-    while text not in heard:
-        more = client.recv(4096).decode()
-        assert more, heard
-        heard += more
-
-
 def crowd_out():
-    ann = connect("join attic ann\n")
-    expect(ann, "ann joins.")
-    crowd = [connect("lo" * (number % 2)) for number in range(2 * MAX_FILES)]
+    ann = Client(timeout=30).sit_down("attic", "ann")
+    crowd = [loiter("lo" * (number % 2)) for number in range(2 * MAX_FILES)]
     time.sleep(6)  # A newcomer has five seconds for its first line.
-    bo = connect("join attic bo\n")
-    expect(bo, "In attic: ann, bo.")
-    expect(ann, "bo joins.")
+    bo = Client(timeout=30).sit_down("attic", "bo")
+    assert "In attic: ann, bo." in bo.welcome, bo.welcome
+    ann.read_until(r"bo joins\.")
     for client in [ann, bo, *crowd]:
-        client.close()
+        client.socket.close()
 
 
 def limit_files():
@@ -43,14 +33,8 @@ def limit_files():
 
 
 def main():
-    command = [os.environ["PROGRAM"], "--listen", f"127.0.0.1:{os.environ['PORT']}"]
-    with subprocess.Popen(command, stdout=subprocess.PIPE, preexec_fn=limit_files) as server:
-        try:
-            assert server.stdout.readline().startswith(b"listening")
-            crowd_out()
-        finally:
-            server.terminate()
-    assert server.returncode == 0
+    with running_server(preexec_fn=limit_files):
+        crowd_out()
 
 
 if __name__ == "__main__":

@@ -5,38 +5,23 @@ Each room's referee keeps a scroll of its own, and checks every window, score an
 players are sent against it. Before each crank, every player previews all three.
 """
 import itertools
-import os
 import random
 import re
-import socket
-import subprocess
 from concurrent.futures import ThreadPoolExecutor
+
+from harness import PROMPT, Client, running_server
 
 WIDTH = 6
 SPEED = {"far": 1, "near": 2}
 ROUNDS = {2: 10, 3: 8, 4: 6, 5: 5}
-PROMPT = r"Round \d+ of|The lamp is lit"
 
 
-class Client:
-    def __init__(self, name):
-        self.name = name
-        self.socket = socket.create_connection(("127.0.0.1", int(os.environ["PORT"])), timeout=60)
-        self.lines = self.socket.makefile()
-
-    def send(self, line):
-        self.socket.sendall(f"{line}\n".encode())
-
-    def read_until(self, last_line):
-        text = ""
-        for line in self.lines:
-            assert not line.startswith("!"), line
-            # A list of players can wrap without harm, but the rest has to fit a terminal.
-            assert len(line) <= 80 or line.count("longestname") > 1, line
-            text += line
-            if re.match(last_line, line):
-                return text
-        raise EOFError(text)
+class Terminal(Client):
+    def read_line(self):
+        line = super().read_line()
+        # A list of players can wrap without harm, but the rest has to fit a terminal.
+        assert len(line) <= 80 or line.count("longestname") > 1, line
+        return line
 
 
 class Wish:
@@ -102,10 +87,10 @@ def best_turn(scroll, tray, hand, rng):
 
 def play(room, count):
     """Plays one game, and returns its clients, the view at each stop, and the scores."""
-    clients = [Client(f"longestname{seat}") for seat in range(count)]
-    for client in clients:
-        client.send(f"help\nrules\njoin {room} {client.name}")
-        client.read_until(f"{client.name} joins")
+    clients = [Terminal() for _ in range(count)]
+    for seat, client in enumerate(clients):
+        client.send("help\nrules")
+        client.sit_down(room, f"longestname{seat}")
     clients[0].send("start")
     screens = [client.read_until(PROMPT) for client in clients]
     scroll, position, scores, rng = read_scroll(screens[0]), 0, [0] * count, random.Random(room)
@@ -118,8 +103,7 @@ def play(room, count):
         tray = re.search(r"^Tray: (.*)$", screens[mover], re.M)[1].split(", ")
         strokes, notches = best_turn(scroll, tray, hands[mover], rng)
         for (layer, at), tile in strokes.items():
-            clients[mover].send(f"paint {tile} {layer} {at - WIDTH + 1}")
-            clients[mover].read_until(PROMPT)
+            clients[mover].ask(f"paint {tile} {layer} {at - WIDTH + 1}", PROMPT)
         for seat, client in enumerate(clients):
             check_previews(client, seat, scroll | strokes, scores, hands)
         clients[mover].send(f"crank {notches}")
@@ -143,8 +127,7 @@ def check_previews(client, seat, scroll, scores, hands):
         due = [(seat, wish) for wish in hands[seat] if wish.is_in(view)]
         foreseen = scores.copy()
         foreseen[seat] += sum(wish.points for _, wish in due)
-        client.send(f"preview {notches}")
-        check_screen(client.read_until(PROMPT), view, due, foreseen, hands)
+        check_screen(client.ask(f"preview {notches}", PROMPT), view, due, foreseen, hands)
 
 
 def check_screen(screen, view, due, scores, hands):
@@ -167,17 +150,10 @@ def play_and_watch(room, count):
 
 
 def main():
-    command = [os.environ["PROGRAM"], "--listen", f"127.0.0.1:{os.environ['PORT']}"]
-    with subprocess.Popen(command, stdout=subprocess.PIPE) as server:
-        try:
-            assert server.stdout.readline().startswith(b"listening")
-            counts = [2, 3, 4, 5] * 2
-            with ThreadPoolExecutor(len(counts)) as pool:
-                rooms = [f"longestroom{number}" for number in range(len(counts))]
-                assert sum(pool.map(play_and_watch, rooms, counts)) > 0
-        finally:
-            server.terminate()
-    assert server.returncode == 0
+    counts = [2, 3, 4, 5] * 2
+    rooms = [f"longestroom{number}" for number in range(len(counts))]
+    with running_server(), ThreadPoolExecutor(len(counts)) as pool:
+        assert sum(pool.map(play_and_watch, rooms, counts)) > 0
 
 
 if __name__ == "__main__":
