@@ -5,6 +5,18 @@ part of room
 const turn_time = 300s
 
 fn Room.start(edit self, starter: Size, now: MonotonicTime) -> List<Notice> {
+  // With these, the proof of `run` needn't look inside the deal.
+  claim succeeds
+    == (old @game is none and @seats.size >= min_players and not (old self).has_audience())
+  claim if fails { identical(self, old self) }
+  claim if old @game is not none and fails refusal { refusal == game_in_play }
+  claim if succeeds {
+    @game is not none
+      and @seats == old @seats
+      and @turn_began == now
+      and @player_keys == @seats.filter_map(seat => seat.key())
+  }
+
   if @game is not none { fail game_in_play }
   if @seats.size < min_players {
     fail Refusal {
